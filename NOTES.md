@@ -1,0 +1,16 @@
+# Notes
+
+## Open questions
+- **What does the rate of a pairing mean?** SPEC.md doesn't say. Here a rate is for each distinct
+  set of molecules, as in Gillespie's papers, so `A + A` at rate c fires at c n (n - 1) / 2. Some
+  tools leave out the half, and a rate that's taken from one of those has to be doubled.
+
+## Rules that must always hold
+1. A reaction never fires without the molecules it needs. A lone molecule can't pair with itself.
+2. Molecules come and go only as my table of reactions says.
+3. Which reaction comes next, and when, follows the rates and the current counts, so simple models
+   average out to their known answers.
+4. The same seed gives the same history, however often I sample it.
+5. I'm called back at each moment that I asked about, in order, and never after I've said to stop.
+6. If my system dies out or grows without limit, I'm told so. The run doesn't hang, crash or make
+   up counts.
