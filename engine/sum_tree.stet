@@ -1,0 +1,46 @@
+// A list of weights that can be changed, totaled and drawn from in logarithmic time.
+
+// A binary tree in a list. The root is at 1, the children of n are at 2n and 2n + 1, and the
+// weights start at `width`. Each sum is always worked out afresh from its two children. Adjusting
+// it by a difference would be quicker, but its rounding errors would pile up, and a dead system
+// would be left with a total that isn't quite 0.
+pub type SumTree { width: Size, nodes: List<F64> }
+
+// Returns a tree with room for `size` weights, which are all 0.
+pub fn SumTree.new(size: Size) -> SumTree {
+  var width = 1
+  while width < size { width *= 2 }
+  SumTree { width, nodes: List.filled(2 * width, 0.0) }
+}
+
+pub fn SumTree.total(self) -> F64 { @nodes[1] }
+
+pub fn SumTree.set(edit self, index: Size, weight: F64) {
+  require index < @width, weight >= 0.0
+
+  var node = @width + index
+  @nodes[node] = weight
+  while node > 1 {
+    node /= 2
+    @nodes[node] = @nodes[2 * node] + @nodes[2 * node + 1]
+  }
+}
+
+// Lays the weights end to end, and returns the index of the one that's at `point`. It's never a
+// weight of 0, even if rounding has pushed the point off the end.
+pub fn SumTree.find(self, point: F64) -> Size {
+  require @total() > 0.0, point >= 0.0
+
+  var node = 1, rest = point
+  while node < @width {
+    left = @nodes[2 * node]
+    if rest < left or @nodes[2 * node + 1] == 0.0 {
+      node = 2 * node
+    } else {
+      rest -= left
+      node = 2 * node + 1
+    }
+  }
+
+  node - @width
+}

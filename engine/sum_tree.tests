@@ -1,0 +1,41 @@
+fn tree_of(weights: [F64]) -> SumTree {
+  var tree = SumTree(weights.size)
+  for index, weight in weights { tree.set(index, weight) }
+  tree
+}
+
+type Slot = Int where 0 <= it < 11
+
+test "each index gets as many points as its weight" (edits: List<(Slot, u8)>) {
+  var tree = SumTree(11), weights = [0; 11]
+  for (index, weight) in edits {
+    tree.set(index, F64(weight))
+    weights[index] = weight
+  }
+
+  var point = 0
+  for index, weight in weights {
+    for _ in 0..weight {
+      expect tree.find(F64(point)) == index
+      point += 1
+    }
+  }
+
+  expect tree.total() == F64(point)
+}
+
+test "a tree may have one weight, or none" {
+  expect tree_of([]).total() == 0.0
+  expect tree_of([2.5]).total() == 2.5 and tree_of([2.5]).find(1.0) == 0
+}
+
+test "a point at either end doesn't find a weight of 0" {
+  expect tree_of([0.0, 0.0, 0.1, 0.0, 0.0]).find(each(0.0, 0.1, 0.2)) == 2
+}
+
+test "a huge weight leaves no trace when it's gone" {
+  var tree = tree_of([1e300, 0.1, 1e-300])
+  tree.set(0, 0.0)
+  tree.set(1, 0.0)
+  expect tree.total() == 1e-300
+}
