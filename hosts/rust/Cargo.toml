@@ -1,0 +1,7 @@
+[package]
+name = "gene_switch"
+version = "0.1.0"
+edition = "2021"
+
+[dependencies]
+stet_kinetics = { path = "../../dist/rust" }

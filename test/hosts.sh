@@ -1,0 +1,14 @@
+#!/bin/sh
+# Builds the library for Rust, and runs the caller and its tests.
+set -eu
+
+stet build --lib rust kinetics.stet -o dist/rust
+cd hosts/rust
+cargo test --offline --quiet --release
+
+# This is the example in README.md. It also shows that a seed's history hasn't changed.
+test "$(cargo run --offline --quiet --release --example pairing)" = "\
+at 0: 7 single, 0 paired
+at 1: 5 single, 1 paired
+at 100: 1 single, 3 paired
+DiedOut, last event at 5.41"
