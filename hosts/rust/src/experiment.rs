@@ -1,0 +1,48 @@
+//! Watches many cells of one size, and counts the ones that flip.
+use crate::switch::{Error, Switch, DURATION};
+
+pub struct Experiment {
+    pub copies: usize,
+    pub cells: usize,
+    /// When each cell that flipped first did, earliest first.
+    pub flips: Vec<f64>,
+}
+
+impl Experiment {
+    /// Each cell's seed is its number.
+    pub fn run(copies: usize, cells: usize) -> Result<Experiment, Error> {
+        let switch = Switch::new(copies)?;
+        let mut flips = Vec::new();
+        for seed in 0..cells as u64 {
+            flips.extend(switch.first_flip(seed)?);
+        }
+        flips.sort_by(f64::total_cmp);
+        Ok(Experiment { copies, cells, flips })
+    }
+
+    /// The time watched for each flip. It counts the cells that never flipped, since leaving them
+    /// out would make a steady switch look hasty.
+    pub fn mean_wait(&self) -> Option<f64> {
+        let steady_cells = self.cells - self.flips.len();
+        let watched = self.flips.iter().sum::<f64>() + steady_cells as f64 * DURATION;
+        (!self.flips.is_empty()).then(|| watched / self.flips.len() as f64)
+    }
+}
+
+#[cfg(test)]
+mod tests {
+    use super::*;
+
+    #[test]
+    fn few_copies_flip_and_many_hold() {
+        assert!(Experiment::run(10, 40).unwrap().flips.len() >= 36);
+        assert!(Experiment::run(160, 40).unwrap().flips.len() <= 4);
+    }
+
+    #[test]
+    fn the_mean_wait_counts_cells_that_never_flipped() {
+        let experiment = |flips| Experiment { copies: 10, cells: 3, flips };
+        assert_eq!(experiment(vec![10.0, 30.0]).mean_wait(), Some((40.0 + DURATION) / 2.0));
+        assert_eq!(experiment(vec![]).mean_wait(), None);
+    }
+}

@@ -1,0 +1,135 @@
+//! A made-up gene switch. Two genes each make a protein, and two molecules of either protein can
+//! sit on the other's gene and silence it. Time is in protein lifetimes.
+use stet_kinetics::{Control, Cutoffs, Ending, Model, Reaction};
+
+pub type Error = Box<dyn std::error::Error + Send + Sync>;
+
+const PROTEIN_A: usize = 0;
+const PROTEIN_B: usize = 1;
+const FREE_GENE_A: usize = 2;
+const FREE_GENE_B: usize = 3;
+const SILENT_GENE_A: usize = 4;
+const SILENT_GENE_B: usize = 5;
+
+/// How long each cell is watched.
+pub const DURATION: f64 = 200.0;
+const SAMPLES: u32 = 2000;
+
+/// The share of a protein's usual level at which it silences the other gene half the time.
+const SILENCING_LEVEL: f64 = 0.3;
+
+/// A healthy cell comes nowhere near these.
+const CUTOFFS: Cutoffs = Cutoffs { max_count: 1_000_000, max_events: 1_000_000_000 };
+
+/// A cell's proteins at one moment.
+#[derive(Clone, Copy, Debug, PartialEq)]
+pub struct Sample {
+    pub time: f64,
+    pub a: usize,
+    pub b: usize,
+}
+
+pub struct Switch {
+    model: Model,
+    copies: usize,
+    times: Vec<f64>,
+}
+
+impl Switch {
+    /// A switch whose active gene keeps up about `copies` proteins, and which starts with A on.
+    /// Binding is scaled to match, so that cells of any size would behave alike but for chance.
+    pub fn new(copies: usize) -> Result<Switch, Error> {
+        let level = copies as f64;
+        // A gene has to flicker faster in a larger cell, or its own noise would flip the switch.
+        let unbinding_rate = 2.0 * level;
+        let binding_rate = 2.0 * unbinding_rate / (SILENCING_LEVEL * level).powi(2);
+        let gene = |free, silent, protein, rival| {
+            [
+                reaction(&[free], &[free, protein], level),
+                reaction(&[protein], &[], 1.0),
+                reaction(&[free, rival, rival], &[silent], binding_rate),
+                reaction(&[silent], &[free, rival, rival], unbinding_rate),
+            ]
+        };
+        let reactions = [
+            gene(FREE_GENE_A, SILENT_GENE_A, PROTEIN_A, PROTEIN_B),
+            gene(FREE_GENE_B, SILENT_GENE_B, PROTEIN_B, PROTEIN_A),
+        ];
+
+        let mut counts = [0; 6];
+        counts[PROTEIN_A] = copies;
+        counts[FREE_GENE_A] = 1;
+        counts[SILENT_GENE_B] = 1;
+
+        let times = (0..=SAMPLES).map(|i| DURATION * f64::from(i) / f64::from(SAMPLES)).collect();
+        Ok(Switch { model: Model::new(&reactions.concat(), &counts)?, copies, times })
+    }
+
+    /// Everything that one cell does.
+    #[cfg(test)]
+    pub fn history(&self, seed: u64) -> Result<Vec<Sample>, Error> {
+        let mut samples = Vec::new();
+        self.watch(seed, |sample| {
+            samples.push(sample);
+            Control::Proceed
+        })?;
+        Ok(samples)
+    }
+
+    /// When a cell is first seen to have flipped, if it ever is. The run stops there.
+    pub fn first_flip(&self, seed: u64) -> Result<Option<f64>, Error> {
+        let mut flip = None;
+        self.watch(seed, |sample| {
+            if !self.has_flipped(sample) {
+                return Control::Proceed;
+            }
+            flip = Some(sample.time);
+            Control::Stop
+        })?;
+        Ok(flip)
+    }
+
+    /// B has to lead by three quarters of its usual level, so that a wobble isn't taken for a flip.
+    fn has_flipped(&self, sample: Sample) -> bool {
+        4 * sample.b >= 4 * sample.a + 3 * self.copies
+    }
+
+    fn watch(&self, seed: u64, mut observe: impl FnMut(Sample) -> Control) -> Result<(), Error> {
+        let outcome = self.model.simulate(seed, &self.times, &CUTOFFS, |time, counts| {
+            Ok(observe(Sample { time, a: counts[PROTEIN_A], b: counts[PROTEIN_B] }))
+        })?;
+        match outcome.ending {
+            Ending::RanAway(why) => Err(format!("cell {seed} ran away: {why:?}").into()),
+            Ending::Finished | Ending::DiedOut | Ending::Stopped => Ok(()),
+        }
+    }
+}
+
+fn reaction(reactants: &[usize], products: &[usize], rate: f64) -> Reaction {
+    Reaction { reactants: reactants.to_vec(), products: products.to_vec(), rate }
+}
+
+#[cfg(test)]
+mod tests {
+    use super::*;
+
+    #[test]
+    fn stopping_at_a_flip_finds_the_one_in_the_whole_history() {
+        let switch = Switch::new(10).unwrap();
+        let mut flips = 0;
+        for seed in 0..10 {
+            let history = switch.history(seed).unwrap();
+            let flip = history.into_iter().find(|&sample| switch.has_flipped(sample));
+            flips += usize::from(flip.is_some());
+            assert_eq!(switch.first_flip(seed).unwrap(), flip.map(|sample| sample.time));
+        }
+        assert!(flips > 0);
+    }
+
+    #[test]
+    fn a_small_lead_is_not_a_flip() {
+        let switch = Switch::new(20).unwrap();
+        assert!(!switch.has_flipped(Sample { time: 1.0, a: 2, b: 16 }));
+        assert!(switch.has_flipped(Sample { time: 1.0, a: 2, b: 17 }));
+    }
+}
