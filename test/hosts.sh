@@ -12,3 +12,7 @@ at 0: 7 single, 0 paired
 at 1: 5 single, 1 paired
 at 100: 1 single, 3 paired
 DiedOut, last event at 5.41"
+
+cargo run --offline --quiet --release ../../dist/switch.svg >../../dist/switch.txt
+grep -q "cells that flipped" ../../dist/switch.txt
+grep -q "Percent of 500 cells" ../../dist/switch.svg

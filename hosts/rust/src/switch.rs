@@ -66,7 +66,6 @@ impl Switch {
     }
 
     /// Everything that one cell does.
-    #[cfg(test)]
     pub fn history(&self, seed: u64) -> Result<Vec<Sample>, Error> {
         let mut samples = Vec::new();
         self.watch(seed, |sample| {
