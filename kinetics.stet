@@ -63,9 +63,17 @@ pub data Outcome {
 // A table of reactions and the counts to start from. A run doesn't change it, so one model can
 // serve many runs, on many threads.
 pub type Model { network: Network, start: List<Size> }
+  claim @start.size == @network.readers.size
 
 // `counts` has the starting count of each species.
 export fn Model.new(reactions: [Reaction], counts: [Size]) -> Model fails BadModel {
+  claim succeeds == every reaction in reactions { reaction.is_valid(counts.size) }
+  claim if succeeds {
+    result.start == counts
+      and result.network.rules.size == reactions.size
+      and every index, rule in result.network.rules { identical(rule.reaction, reactions[index]) }
+  }
+
   for index, reaction in reactions {
     if not is_nonnegative(reaction.rate) { fail :bad_rate(index) }
     if not names_known_species(reaction, counts.size) { fail :unknown_species(index) }

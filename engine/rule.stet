@@ -9,6 +9,34 @@ pub type Species = Size
 // `rate` is how often each distinct set of reactant molecules reacts, per unit of time.
 pub data Reaction { reactants: List<Species>, products: List<Species>, rate: F64 }
 
+pub spec fn copies(side: [Species], species: Species) -> Int { side.count(each => each == species) }
+
+pub spec fn Reaction.net_change(self, species: Species) -> Int {
+  copies(@products, species) - copies(@reactants, species)
+}
+
+pub spec fn Reaction.is_valid(self, species_count: Int) -> Bool {
+  @rate.is_finite()
+    and @rate >= 0.0
+    and (every species in @reactants { species < species_count })
+    and (every species in @products { species < species_count })
+}
+
+pub spec fn Reaction.has_molecules(self, counts: [Size]) -> Bool {
+  every species in 0..counts.size { copies(@reactants, species) <= counts[species] }
+}
+
+pub spec fn Reaction.can_fire(self, counts: [Size]) -> Bool {
+  @rate > 0.0 and @has_molecules(counts)
+}
+
+// The reaction can fire at the counts `before`, and leaves the counts `after` if it does.
+pub spec fn Reaction.turns(self, before: [Size], after: [Size]) -> Bool {
+  @can_fire(before)
+    and after.size == before.size
+    and every species in 0..before.size { after[species] == before[species] + @net_change(species) }
+}
+
 // A reaction with its molecules tallied by species. `changes` leaves out a catalyst, which is
 // needed but comes out as it went in.
 pub type Rule {
@@ -16,26 +44,49 @@ pub type Rule {
   pub readonly needs: Map<Species, Int>,
   pub readonly changes: Map<Species, Int>,
 }
+  claim every species: Species {
+    (@needs.get(species) else 0) == copies(@reaction.reactants, species)
+  }
+  claim every species: Species {
+    (@changes.get(species) else 0) == @reaction.net_change(species)
+  }
+  claim every _, needed in @needs { needed > 0 }
+  claim every _, change in @changes { change != 0 }
 
 pub fn Rule.new(reaction: Reaction) -> Rule {
+  claim identical(result.reaction, reaction)
+
   var needs = Map<Species, Int>(), changes = Map<Species, Int>()
-  for species in reaction.reactants {
+  for at, species in reaction.reactants {
+    invariant every other: Species {
+      (needs.get(other) else 0) == copies(reaction.reactants[..at], other)
+        and (changes.get(other) else 0) == -copies(reaction.reactants[..at], other)
+    }
+
     needs.increment(species)
     changes.get_or_insert(species, 0) -= 1
   }
 
-  for species in reaction.products { changes.increment(species) }
+  for at, species in reaction.products {
+    invariant every other: Species {
+      (changes.get(other) else 0)
+        == copies(reaction.products[..at], other) - copies(reaction.reactants, other)
+    }
+
+    changes.increment(species)
+  }
+
   changes.retain((_, change) => change != 0)
   Rule { reaction, needs, changes }
-}
-
-pub fn Rule.has_molecules(self, counts: [Size]) -> Bool {
-  @needs.all((species, needed) => counts[species] >= needed)
 }
 
 // Returns how often the reaction fires at these counts, per unit of time. That's its rate times the
 // number of distinct sets of reactants, or infinity if that's too large for a float.
 pub fn Rule.propensity(self, counts: [Size]) -> F64 {
+  proved require @reaction.is_valid(counts.size)
+  claim result >= 0.0
+  claim (result > 0.0) == @reaction.can_fire(counts)
+
   if @reaction.rate == 0.0 { return 0.0 }
 
   var propensity = @reaction.rate
@@ -51,16 +102,30 @@ pub fn Rule.propensity(self, counts: [Size]) -> F64 {
 // below 1, so nothing overflows along the way unless the answer does.
 fn times_choices(rate: F64, count: Size, needed: Int) -> F64 {
   require 1 <= needed <= count
+  claim if rate > 0.0 { result > 0.0 }
 
   if needed == 1 { return rate * F64(count) }
 
   var product = rate
-  for i in 1..=needed { product *= F64(count - needed + i) / F64(i) }
+  for i in 1..=needed {
+    invariant if rate > 0.0 { product > 0.0 }
+
+    factor = 1.0 + F64(count - needed) / F64(i)
+    prove factor >= 1.0
+    product *= factor
+  }
+
   product
 }
 
 // Returns a species that firing would take above `max_count`, if there's one.
 pub fn Rule.overgrown_species(self, counts: [Size], max_count: Size) -> Species? {
+  claim if result is none {
+    every species in 0..counts.size {
+      counts[species] + @reaction.net_change(species) <= max(counts[species], max_count)
+    }
+  }
+
   for species, change in @changes {
     if counts[species] + change > max_count { return species }
   }
@@ -69,7 +134,10 @@ pub fn Rule.overgrown_species(self, counts: [Size], max_count: Size) -> Species?
 }
 
 pub fn Rule.fire(self, edit counts: [Size]) {
-  require @has_molecules(counts)
+  proved require @reaction.has_molecules(counts)
+  claim every species in 0..counts.size {
+    counts[species] == (old counts)[species] + @reaction.net_change(species)
+  }
 
   for species, change in @changes { counts[species] += change }
 }

@@ -4,23 +4,46 @@
 // weights start at `width`. Each sum is always worked out afresh from its two children. Adjusting
 // it by a difference would be quicker, but its rounding errors would pile up, and a dead system
 // would be left with a total that isn't quite 0.
-pub type SumTree { width: Size, nodes: List<F64> }
+pub type SumTree { pub readonly size: Size, width: Size, nodes: List<F64> }
+  where 1 <= width and size <= width and nodes.size == 2 * width
+  claim every node in @nodes { node >= 0.0 }
+  claim every node in 1..@width { @nodes[node] == @nodes[2 * node] + @nodes[2 * node + 1] }
+  claim every node in @width + @size..@nodes.size { @nodes[node] == 0.0 }
+
+pub spec fn SumTree.weight(self, index: Int) -> F64 {
+  require 0 <= index < @size
+
+  @nodes[@width + index]
+}
 
 // Returns a tree with room for `size` weights, which are all 0.
 pub fn SumTree.new(size: Size) -> SumTree {
+  claim result.size == size
+  claim every index in 0..size { result.weight(index) == 0.0 }
+
   var width = 1
   while width < size { width *= 2 }
-  SumTree { width, nodes: List.filled(2 * width, 0.0) }
+  SumTree { size, width, nodes: List.filled(2 * width, 0.0) }
 }
 
-pub fn SumTree.total(self) -> F64 { @nodes[1] }
+pub fn SumTree.total(self) -> F64 {
+  claim result >= 0.0
+
+  @nodes[1]
+}
 
 pub fn SumTree.set(edit self, index: Size, weight: F64) {
-  require index < @width, weight >= 0.0
+  require index < @size, weight >= 0.0
+  claim @size == old @size and @weight(index) == weight
+  claim every other in 0..@size { other == index or @weight(other) == (old self).weight(other) }
 
   var node = @width + index
   @nodes[node] = weight
   while node > 1 {
+    invariant every other in 1..@width {
+      other == node / 2 or @nodes[other] == @nodes[2 * other] + @nodes[2 * other + 1]
+    }
+
     node /= 2
     @nodes[node] = @nodes[2 * node] + @nodes[2 * node + 1]
   }
@@ -29,10 +52,13 @@ pub fn SumTree.set(edit self, index: Size, weight: F64) {
 // Lays the weights end to end, and returns the index of the one that's at `point`. It's never a
 // weight of 0, even if rounding has pushed the point off the end.
 pub fn SumTree.find(self, point: F64) -> Size {
-  require @total() > 0.0, point >= 0.0
+  require @total() > 0.0, point >= 0.0, point.is_finite()
+  claim result < @size and @weight(result) > 0.0
 
   var node = 1, rest = point
   while node < @width {
+    invariant 1 <= node < @nodes.size and @nodes[node] > 0.0 and 0.0 <= rest <= point
+
     left = @nodes[2 * node]
     if rest < left or @nodes[2 * node + 1] == 0.0 {
       node = 2 * node

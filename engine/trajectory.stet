@@ -4,7 +4,7 @@ import random
 
 import ./instant { Instant }
 import ./network { Network }
-import ./rule { Species }
+import ./rule { Rule, Species }
 import ./sum_tree { SumTree }
 
 // When to give up on a system that runs away. A run ends before the event that would pass either.
@@ -36,8 +36,19 @@ pub type Trajectory {
   propensities: SumTree,
   rng: random.Rng,
 }
+  claim @counts.size == @network.readers.size and @propensities.size == @network.rules.size
+  claim every index in 0..@propensities.size { is_current(@network, @propensities, @counts, index) }
+
+// A reaction has a chance of coming next exactly when it can fire.
+spec fn is_current(network: Network, propensities: SumTree, counts: [Size], index: Int) -> Bool {
+  0 <= index < propensities.size == network.rules.size
+    and (propensities.weight(index) > 0.0) == network.rules[index].reaction.can_fire(counts)
+}
 
 pub fn Trajectory.new(network: Network, counts: [Size], seed: u64) -> Trajectory {
+  proved require counts.size == network.readers.size
+  claim result.counts == counts and result.events == 0
+
   var propensities = SumTree(network.rules.size), rng = random.new(seed)
   for index, rule in network.rules { propensities.set(index, rule.propensity(counts)) }
 
@@ -59,6 +70,14 @@ pub fn Trajectory.advance_to(edit self, time: F64, cutoffs: Cutoffs) -> Runaway?
 }
 
 fn Trajectory.step(edit self, cutoffs: Cutoffs) -> Runaway? {
+  // An event is one reaction from the table, which had its molecules.
+  claim if result is none {
+    @events == old @events + 1
+      and any rule in @network.rules { rule.reaction.turns(old @counts, @counts) }
+  }
+
+  claim if result is not none { @counts == old @counts and @events == old @events }
+
   total = @propensities.total()
   if not total.is_finite() { return :too_fast }
   if @events >= cutoffs.max_events { return :too_many_events }
@@ -68,17 +87,66 @@ fn Trajectory.step(edit self, cutoffs: Cutoffs) -> Runaway? {
     return :too_many_molecules(species)
   }
 
-  rule.fire(edit @counts)
-  for species, _ in rule.changes {
-    for reader in @network.readers[species] {
-      @propensities.set(reader, @network.rules[reader].propensity(@counts))
-    }
-  }
-
+  fire(@network, rule, edit @counts, edit @propensities)
+  prove rule.reaction.turns(old @counts, @counts)
   @events += 1
   @last_event = @next_event
   @next_event = @last_event.plus(draw_wait(edit @rng, @propensities.total()))
   none
+}
+
+// Fires a rule, and works out again the propensities that depend on what it changed.
+fn fire(network: Network, rule: Rule, edit counts: [Size], edit propensities: SumTree) {
+  proved require counts.size == network.readers.size and propensities.size == network.rules.size
+  proved require every index in 0..propensities.size {
+    is_current(network, propensities, counts, index)
+  }
+
+  proved require rule.reaction.has_molecules(counts)
+  claim propensities.size == network.rules.size
+  claim every index in 0..propensities.size { is_current(network, propensities, counts, index) }
+  claim every species in 0..counts.size {
+    counts[species] == (old counts)[species] + rule.reaction.net_change(species)
+  }
+
+  rule.fire(edit counts)
+  prove every index, other in network.rules {
+    is_current(network, propensities, counts, index)
+      or any species in 0..counts.size { other.needs.has(species) and rule.changes.has(species) }
+  }
+
+  for species, _ in rule.changes {
+    invariant propensities.size == network.rules.size
+    invariant every index, other in network.rules {
+      is_current(network, propensities, counts, index)
+        or any left in 0..counts.size { other.needs.has(left) and _rest.has(left) }
+    }
+
+    refresh_readers(network, species, counts, edit propensities)
+  }
+}
+
+fn refresh_readers(network: Network, species: Species, counts: [Size], edit propensities: SumTree) {
+  proved require counts.size == network.readers.size and propensities.size == network.rules.size
+  claim propensities.size == network.rules.size
+  claim every index, rule in network.rules {
+    if rule.needs.has(species) or is_current(network, old propensities, counts, index) {
+      is_current(network, propensities, counts, index)
+    }
+  }
+
+  readers = network.readers[species]
+  for at, reader in readers {
+    invariant propensities.size == network.rules.size
+    invariant every index in readers[..at] { is_current(network, propensities, counts, index) }
+    invariant every index in 0..network.rules.size {
+      if is_current(network, old propensities, counts, index) {
+        is_current(network, propensities, counts, index)
+      }
+    }
+
+    propensities.set(reader, network.rules[reader].propensity(counts))
+  }
 }
 
 // Draws the exponential wait until the next event, when events come at the rate `total`.
