@@ -93,25 +93,60 @@ export fn Model.simulate(
   cutoffs: Cutoffs,
   observe: fn(F64, [Size]) -> Control,
 ) -> Outcome fails BadRun {
+  // The callback gets the moments in order, and isn't called again once it has said to stop.
+  claim before report(time, _, _) {
+    report.calls.size < times.size
+      and time == times[report.calls.size]
+      and not (report returned :stop)
+  }
+
+  claim if succeeds { (result.ending is :stopped) == (report returned :stop) }
+  claim if succeeds and result.ending is :finished | :died_out {
+    report.calls.size == times.size
+      and (result.ending is :died_out) == @network.is_dead(result.counts)
+  }
+
+  claim if succeeds {
+    result.events <= cutoffs.max_events and result.counts.all(count => count <= cutoffs.max_count)
+  }
+
+  claim fails == (not are_moments(times) or @start.any(count => count > cutoffs.max_count))
+
   check_times(times)
   if @start.find_where(count => count > cutoffs.max_count) is some(species) {
     fail :starts_above_max_count(species)
   }
 
   var run = Trajectory(@network, @start, seed)
-  for time in times {
+  for at, time in times {
+    invariant report.calls.size == at and not (report returned :stop)
+    invariant identical(run.network, @network) and run.is_within(cutoffs)
+
     if run.advance_to(time, cutoffs) is some(runaway) { return outcome(run, :ran_away(runaway)) }
-    if observe(time, run.counts) is :stop { return outcome(run, :stopped) }
+    if report(time, run.counts, observe) is :stop { return outcome(run, :stopped) }
   }
 
   outcome(run, if run.has_died_out() { :died_out } else { :finished })
+}
+
+// Every callback goes through here, since claims can count a function's calls but not a closure's.
+fn report(time: F64, counts: [Size], observe: fn(F64, [Size]) -> Control) -> Control {
+  observe(time, counts)
 }
 
 fn outcome(run: Trajectory, ending: Ending) -> Outcome {
   Outcome { ending, counts: run.counts, events: run.events, last_event_time: run.last_event.time }
 }
 
+spec fn are_moments(times: [F64]) -> Bool {
+  every at, time in times {
+    time.is_finite() and time >= 0.0 and (at == 0 or times[at - 1] <= time)
+  }
+}
+
 fn check_times(times: [F64]) fails BadRun {
+  claim succeeds == are_moments(times)
+
   for index, time in times {
     if not is_nonnegative(time) { fail :bad_time(index) }
     if index > 0 and time < times[index - 1] { fail :time_out_of_order(index) }

@@ -15,6 +15,10 @@ pub type Network { pub readonly rules: List<Rule>, pub readonly readers: List<Li
     }
   }
 
+pub spec fn Network.is_dead(self, counts: [Size]) -> Bool {
+  every rule in @rules { not rule.reaction.can_fire(counts) }
+}
+
 pub fn Network.new(reactions: [Reaction], species_count: Size) -> Network {
   proved require every reaction in reactions { reaction.is_valid(species_count) }
   claim result.readers.size == species_count and result.rules.size == reactions.size

@@ -28,8 +28,41 @@ pub fn SumTree.new(size: Size) -> SumTree {
 
 pub fn SumTree.total(self) -> F64 {
   claim result >= 0.0
+  claim (result > 0.0) == any index in 0..@size { @weight(index) > 0.0 }
+
+  prove every node in 1..@nodes.size {
+    if @nodes[node] > 0.0 { @nodes[1] > 0.0 }
+  } by {
+    reaches_root(self, node)
+  }
+
+  prove if @nodes[1] > 0.0 {
+    any index in 0..@size { @weight(index) > 0.0 }
+  } by {
+    reaches_leaf(self, 1)
+  }
 
   @nodes[1]
+}
+
+proof fn reaches_root(tree: SumTree, node: Int) {
+  require 1 <= node < tree.nodes.size
+  claim if tree.nodes[node] > 0.0 { tree.nodes[1] > 0.0 }
+  decreases node
+
+  if node > 1 { reaches_root(tree, node / 2) }
+}
+
+proof fn reaches_leaf(tree: SumTree, node: Int) {
+  require 1 <= node < tree.nodes.size and tree.nodes[node] > 0.0
+  claim any index in 0..tree.size { tree.weight(index) > 0.0 }
+  decreases tree.nodes.size - node
+
+  if node >= tree.width {
+    prove tree.weight(node - tree.width) > 0.0
+  } else {
+    reaches_leaf(tree, if tree.nodes[2 * node] > 0.0 { 2 * node } else { 2 * node + 1 })
+  }
 }
 
 pub fn SumTree.set(edit self, index: Size, weight: F64) {

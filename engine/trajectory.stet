@@ -28,7 +28,7 @@ pub type Runaway =
 // comes. So random numbers are drawn only by events, and looking at the counts can't change the
 // history.
 pub type Trajectory {
-  network: read Network,
+  pub readonly network: read Network,
   pub readonly counts: List<Size>,
   pub readonly events: Size,
   pub readonly last_event: Instant,
@@ -47,7 +47,7 @@ spec fn is_current(network: Network, propensities: SumTree, counts: [Size], inde
 
 pub fn Trajectory.new(network: Network, counts: [Size], seed: u64) -> Trajectory {
   proved require counts.size == network.readers.size
-  claim result.counts == counts and result.events == 0
+  claim identical(result.network, network) and result.counts == counts and result.events == 0
 
   var propensities = SumTree(network.rules.size), rng = random.new(seed)
   for index, rule in network.rules { propensities.set(index, rule.propensity(counts)) }
@@ -58,11 +58,27 @@ pub fn Trajectory.new(network: Network, counts: [Size], seed: u64) -> Trajectory
 }
 
 // Returns true if no reaction can ever fire again.
-pub fn Trajectory.has_died_out(self) -> Bool { @propensities.total() == 0.0 }
+pub fn Trajectory.has_died_out(self) -> Bool {
+  claim result == @network.is_dead(@counts)
+
+  @propensities.total() == 0.0
+}
+
+pub spec fn Trajectory.is_within(self, cutoffs: Cutoffs) -> Bool {
+  @events <= cutoffs.max_events and every count in @counts { count <= cutoffs.max_count }
+}
 
 // Fires every event up to and including `time`, or else says why it couldn't.
 pub fn Trajectory.advance_to(edit self, time: F64, cutoffs: Cutoffs) -> Runaway? {
+  claim identical(@network, old @network)
+  claim if (old self).is_within(cutoffs) { @is_within(cutoffs) }
+  claim terminates
+
   while not @has_died_out() and @next_event.time <= time {
+    invariant identical(@network, old @network)
+    invariant if (old self).is_within(cutoffs) { @is_within(cutoffs) }
+    decreases cutoffs.max_events - @events
+
     if @step(cutoffs) is some(runaway) { return runaway }
   }
 
@@ -77,6 +93,7 @@ fn Trajectory.step(edit self, cutoffs: Cutoffs) -> Runaway? {
   }
 
   claim if result is not none { @counts == old @counts and @events == old @events }
+  claim if (old self).is_within(cutoffs) { @is_within(cutoffs) }
 
   total = @propensities.total()
   if not total.is_finite() { return :too_fast }
