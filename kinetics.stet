@@ -4,7 +4,7 @@ pub module
 
 import ./engine/network { Network }
 import ./engine/rule
-import ./engine/trajectory { Trajectory }
+import ./engine/trajectory { Trajectory, advanced, pausing_changes_nothing }
 
 pub type Species = rule.Species
 pub type Reaction = rule.Reaction
@@ -93,6 +93,12 @@ export fn Model.simulate(
   cutoffs: Cutoffs,
   observe: fn(F64, [Size]) -> Control,
 ) -> Outcome fails BadRun {
+  // The counts at a moment are those of a run that went straight there, whatever else was sampled.
+  claim before report(time, counts, _) {
+    advanced(Trajectory(@network, @start, seed), time, cutoffs) is some((straight, none))
+      and counts == straight.counts
+  }
+
   // The callback gets the moments in order, and isn't called again once it has said to stop.
   claim before report(time, _, _) {
     report.calls.size < times.size
@@ -118,10 +124,18 @@ export fn Model.simulate(
   }
 
   var run = Trajectory(@network, @start, seed)
+  spec first = run
   for at, time in times {
+    invariant if at == 0 {
+      identical(run, first)
+    } else {
+      identical(advanced(first, times[at - 1], cutoffs), some((run, none)))
+    }
+
     invariant report.calls.size == at and not (report returned :stop)
     invariant identical(run.network, @network) and run.is_within(cutoffs)
 
+    proof pausing_changes_nothing(first, times[max(at - 1, 0)], time, cutoffs)
     if run.advance_to(time, cutoffs) is some(runaway) { return outcome(run, :ran_away(runaway)) }
     if report(time, run.counts, observe) is :stop { return outcome(run, :stopped) }
   }

@@ -73,8 +73,10 @@ pub fn Trajectory.advance_to(edit self, time: F64, cutoffs: Cutoffs) -> Runaway?
   claim identical(@network, old @network)
   claim if (old self).is_within(cutoffs) { @is_within(cutoffs) }
   claim terminates
+  claim identical(advanced(old self, time, cutoffs), some((self, result)))
 
-  while not @has_died_out() and @next_event.time <= time {
+  while @is_due(time) {
+    invariant identical(advanced(self, time, cutoffs), advanced(old self, time, cutoffs))
     invariant identical(@network, old @network)
     invariant if (old self).is_within(cutoffs) { @is_within(cutoffs) }
     decreases cutoffs.max_events - @events
@@ -83,6 +85,38 @@ pub fn Trajectory.advance_to(edit self, time: F64, cutoffs: Cutoffs) -> Runaway?
   }
 
   none
+}
+
+fn Trajectory.is_due(self, time: F64) -> Bool { not @has_died_out() and @next_event.time <= time }
+
+// This is `step` in a form that claims can call.
+fn stepped(trajectory: Trajectory, cutoffs: Cutoffs) -> (Trajectory, Runaway?)? {
+  var next = copy trajectory
+  runaway = next.step(cutoffs)
+  (next, runaway)
+}
+
+// Where `advance_to` leaves a trajectory, and what it returns.
+pub spec fn advanced(from: Trajectory, time: F64, cutoffs: Cutoffs) -> (Trajectory, Runaway?)? {
+  decreases cutoffs.max_events - from.events
+
+  if not from.is_due(time) { return (from, none) }
+  (next, runaway) = try stepped(from, cutoffs)
+  if runaway is not none { return (next, runaway) }
+  advanced(next, time, cutoffs)
+}
+
+pub proof fn pausing_changes_nothing(from: Trajectory, pause: F64, time: F64, cutoffs: Cutoffs) {
+  require pause <= time
+  claim if advanced(from, pause, cutoffs) is some((paused, none)) {
+    identical(advanced(paused, time, cutoffs), advanced(from, time, cutoffs))
+  }
+
+  decreases cutoffs.max_events - from.events
+
+  if from.is_due(pause) and stepped(from, cutoffs) is some((next, none)) {
+    pausing_changes_nothing(next, pause, time, cutoffs)
+  }
 }
 
 fn Trajectory.step(edit self, cutoffs: Cutoffs) -> Runaway? {
