@@ -2,6 +2,8 @@
 
 pub module
 
+must only panic explicitly
+
 import ./engine/network { Network }
 import ./engine/rule
 import ./engine/trajectory { Trajectory, advanced, pausing_changes_nothing }

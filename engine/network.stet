@@ -40,6 +40,7 @@ pub fn Network.new(reactions: [Reaction], species_count: Size) -> Network {
 }
 
 fn add_reader(edit readers: [List<Size>], rule: Rule, index: Size) {
+  proved require rule.reaction.is_valid(readers.size)
   claim every species, list in readers {
     list == (old readers)[species] + if rule.needs.has(species) { [index] } else { [] }
   }

@@ -30,6 +30,11 @@ pub spec fn Reaction.can_fire(self, counts: [Size]) -> Bool {
   @rate > 0.0 and @has_molecules(counts)
 }
 
+// Firing wouldn't make a count too large to store.
+pub spec fn Reaction.has_room(self, counts: [Size]) -> Bool {
+  every species in 0..counts.size { counts[species] + @net_change(species) <= 1 << 56 }
+}
+
 // The reaction can fire at the counts `before`, and leaves the counts `after` if it does.
 pub spec fn Reaction.turns(self, before: [Size], after: [Size]) -> Bool {
   @can_fire(before)
@@ -120,6 +125,7 @@ fn times_choices(rate: F64, count: Size, needed: Int) -> F64 {
 
 // Returns a species that firing would take above `max_count`, if there's one.
 pub fn Rule.overgrown_species(self, counts: [Size], max_count: Size) -> Species? {
+  proved require @reaction.is_valid(counts.size)
   claim if result is none {
     every species in 0..counts.size {
       counts[species] + @reaction.net_change(species) <= max(counts[species], max_count)
@@ -134,10 +140,18 @@ pub fn Rule.overgrown_species(self, counts: [Size], max_count: Size) -> Species?
 }
 
 pub fn Rule.fire(self, edit counts: [Size]) {
-  proved require @reaction.has_molecules(counts)
+  proved require @reaction.is_valid(counts.size) and @reaction.has_molecules(counts)
+  proved require @reaction.has_room(counts)
   claim every species in 0..counts.size {
     counts[species] == (old counts)[species] + @reaction.net_change(species)
   }
 
-  for species, change in @changes { counts[species] += change }
+  for species, change in @changes {
+    invariant every other in 0..counts.size {
+      counts[other]
+        == (old counts)[other] + if _rest.has(other) { 0 } else { @reaction.net_change(other) }
+    }
+
+    counts[species] += change
+  }
 }

@@ -91,6 +91,8 @@ fn Trajectory.is_due(self, time: F64) -> Bool { not @has_died_out() and @next_ev
 
 // This is `step` in a form that claims can call.
 fn stepped(trajectory: Trajectory, cutoffs: Cutoffs) -> (Trajectory, Runaway?)? {
+  if trajectory.has_died_out() { return none }
+
   var next = copy trajectory
   runaway = next.step(cutoffs)
   (next, runaway)
@@ -120,6 +122,8 @@ pub proof fn pausing_changes_nothing(from: Trajectory, pause: F64, time: F64, cu
 }
 
 fn Trajectory.step(edit self, cutoffs: Cutoffs) -> Runaway? {
+  proved require not @has_died_out()
+
   // An event is one reaction from the table, which had its molecules.
   claim if result is none {
     @events == old @events + 1
@@ -153,7 +157,8 @@ fn fire(network: Network, rule: Rule, edit counts: [Size], edit propensities: Su
     is_current(network, propensities, counts, index)
   }
 
-  proved require rule.reaction.has_molecules(counts)
+  proved require rule.reaction.is_valid(counts.size)
+  proved require rule.reaction.has_molecules(counts) and rule.reaction.has_room(counts)
   claim propensities.size == network.rules.size
   claim every index in 0..propensities.size { is_current(network, propensities, counts, index) }
   claim every species in 0..counts.size {
@@ -179,6 +184,7 @@ fn fire(network: Network, rule: Rule, edit counts: [Size], edit propensities: Su
 
 fn refresh_readers(network: Network, species: Species, counts: [Size], edit propensities: SumTree) {
   proved require counts.size == network.readers.size and propensities.size == network.rules.size
+  proved require species < counts.size
   claim propensities.size == network.rules.size
   claim every index, rule in network.rules {
     if rule.needs.has(species) or is_current(network, old propensities, counts, index) {
