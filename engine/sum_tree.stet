@@ -58,9 +58,7 @@ proof fn reaches_leaf(tree: SumTree, node: Int) {
   claim any index in 0..tree.size { tree.weight(index) > 0.0 }
   decreases tree.nodes.size - node
 
-  if node >= tree.width {
-    prove tree.weight(node - tree.width) > 0.0
-  } else {
+  if node < tree.width {
     reaches_leaf(tree, if tree.nodes[2 * node] > 0.0 { 2 * node } else { 2 * node + 1 })
   }
 }

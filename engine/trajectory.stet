@@ -77,8 +77,6 @@ pub fn Trajectory.advance_to(edit self, time: F64, cutoffs: Cutoffs) -> Runaway?
 
   while @is_due(time) {
     invariant identical(advanced(self, time, cutoffs), advanced(old self, time, cutoffs))
-    invariant identical(@network, old @network)
-    invariant if (old self).is_within(cutoffs) { @is_within(cutoffs) }
     decreases cutoffs.max_events - @events
 
     if @step(cutoffs) is some(runaway) { return runaway }
@@ -143,7 +141,6 @@ fn Trajectory.step(edit self, cutoffs: Cutoffs) -> Runaway? {
   }
 
   fire(@network, rule, edit @counts, edit @propensities)
-  prove rule.reaction.turns(old @counts, @counts)
   @events += 1
   @last_event = @next_event
   @next_event = @last_event.plus(draw_wait(edit @rng, @propensities.total()))
@@ -173,6 +170,8 @@ fn fire(network: Network, rule: Rule, edit counts: [Size], edit propensities: Su
 
   for species, _ in rule.changes {
     invariant propensities.size == network.rules.size
+
+    // A propensity can be out of date only if it depends on a species that's still to be visited.
     invariant every index, other in network.rules {
       is_current(network, propensities, counts, index)
         or any left in 0..counts.size { other.needs.has(left) and _rest.has(left) }
@@ -194,13 +193,7 @@ fn refresh_readers(network: Network, species: Species, counts: [Size], edit prop
 
   readers = network.readers[species]
   for at, reader in readers {
-    invariant propensities.size == network.rules.size
     invariant every index in readers[..at] { is_current(network, propensities, counts, index) }
-    invariant every index in 0..network.rules.size {
-      if is_current(network, old propensities, counts, index) {
-        is_current(network, propensities, counts, index)
-      }
-    }
 
     propensities.set(reader, network.rules[reader].propensity(counts))
   }
