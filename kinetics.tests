@@ -95,6 +95,13 @@ test "growth ends at max_count, and moments that weren't reached aren't made up"
   expect report.outcome.counts == [0, 500] and report.outcome.events == 498
 }
 
+test "a run is given up at the same event however often it's sampled" (seed: u64) {
+  growing = Model([reaction([0], [0, 0], 2.0), reaction([0], [], 1.0)], [5])
+  cutoffs = each(Cutoffs { ..generous, max_count: 30 }, Cutoffs { ..generous, max_events: 30 })
+  dense = record(growing, seed, List.filled_by(501, i => F64(i) / 10.0), cutoffs)
+  expect dense.outcome == record(growing, seed, [50.0], cutoffs).outcome
+}
+
 test "the largest count doesn't overflow" {
   largest = 1 << 56
   model = Model([reaction([], [0], 1.0)], [largest - 1])
