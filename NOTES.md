@@ -14,3 +14,15 @@
 5. I'm called back at each moment that I asked about, in order, and never after I've said to stop.
 6. If my system dies out or grows without limit, I'm told so. The run doesn't hang, crash or make
    up counts.
+
+## Other rules
+- An event at exactly a sampled moment is included in that sample.
+- A moment that's listed twice is reported twice. With no moments, no event fires.
+- A rate of 0 is allowed, and switches its reaction off.
+- A reaction that changes nothing still counts as an event, and keeps a system from dying out.
+- If the callback says to stop, the ending is `Stopped`, even at the last moment or in a dead system.
+- A count may equal `max_count`, and a run may use exactly `max_events`.
+- A seed's history belongs to the table as written. Reordering the reactions gives another history,
+  with the same odds.
+- In the example, a cell has flipped once a sample shows protein B ahead of A by three quarters of
+  the usual level. Cells are sampled ten times in a protein's lifetime.

@@ -1,3 +1,106 @@
 # kinetics
 
 A library that plays out chemical reactions one random event at a time, for a Rust program to call.
+Give it a table of reactions, starting counts and a seed, and it calls back with the counts at the
+moments you ask about. It uses Gillespie's direct method, which is exact and has no time step.
+
+## Try it
+
+    stet build --lib rust kinetics.stet -o dist/rust
+    cd hosts/rust
+    cargo run --release ../../dist/switch.svg
+
+That takes some ten seconds. It watches a made-up gene switch in cells of five sizes, plots single
+cells and the share that have flipped, and prints:
+
+    500 cells of each size, watched for 200 protein lifetimes
+
+    copies  cells that flipped  mean wait for a flip
+        10                 482                    61
+        20                 448                    94
+        40                 277                   260
+        80                  81                  1143
+       160                   4                 24966
+
+## Call it
+
+Add `stet_kinetics = { path = "dist/rust" }` to your dependencies. To build the crate for shipping,
+write `stet release` in place of `stet build`. This is `cargo run --example pairing`:
+
+```rust
+use stet_kinetics::{Control, Cutoffs, Model, Reaction};
+
+const SINGLE: usize = 0;
+const PAIR: usize = 1;
+
+fn main() -> Result<(), Box<dyn std::error::Error>> {
+    let pairing = Reaction { reactants: vec![SINGLE, SINGLE], products: vec![PAIR], rate: 0.1 };
+    let model = Model::new(&[pairing], &[7, 0])?;
+    let cutoffs = Cutoffs { max_count: 1_000, max_events: 1_000_000 };
+    let seed = 1;
+
+    let outcome = model.simulate(seed, &[0.0, 1.0, 100.0], &cutoffs, |time, counts| {
+        println!("at {time}: {} single, {} paired", counts[SINGLE], counts[PAIR]);
+        Ok(Control::Proceed)
+    })?;
+    println!("{:?}, last event at {:.2}", outcome.ending, outcome.last_event_time);
+    Ok(())
+}
+```
+
+```text
+at 0: 7 single, 0 paired
+at 1: 5 single, 1 paired
+at 100: 1 single, 3 paired
+DiedOut, last event at 5.41
+```
+
+- **A species** is a position in the list of counts. A reaction lists it once for each molecule, and
+  either side may be empty.
+- **A rate** is for each distinct set of reactant molecules. So at rate c, `A + B` fires at c a b,
+  and `A + A` at c a (a - 1) / 2. If your rates come from a tool that leaves out that half, double them.
+- **The times** start at 0 or later, and are in order. A run goes as far as the last one.
+- **The callback** returns `Control::Stop` to end the run.
+- **A model** isn't changed by a run, so threads can share one. Give each run its own seed.
+
+| `outcome.ending` | What happened |
+|-|-|
+| `Finished` | Every moment was reported, and reactions could still fire. |
+| `DiedOut` | No reaction can ever fire again. The remaining moments were still reported, so averages stay fair. `last_event_time` says when it died. |
+| `Stopped` | The callback stopped the run. |
+| `RanAway(why)` | The next event would have passed your `max_count` or `max_events`, or the rates overflowed a float. Moments that weren't reached weren't reported. |
+
+The callback only runs at your moments, so it's the cutoffs that end a system that explodes between
+two of them. Counts and cutoffs can be up to 2^56. A small model runs at about ten million events a
+second, and a table of a million reactions at about half a million.
+
+## What's proved
+
+- Each event is one reaction from your table that had the molecules it needs, and it changes the
+  counts exactly as the table says.
+- The counts that are reported for a moment don't depend on which other moments you asked about.
+- Moments are reported in order with none skipped, and none after a stop. `Finished` and `DiedOut`
+  mean that all were reported, and it's `DiedOut` exactly if no reaction can fire at the final counts.
+- A run never passes its cutoffs, and never loops forever between two moments.
+- A table is refused exactly if it has a negative or non-finite rate or an unknown species. A run is
+  refused exactly if a time is negative, non-finite or out of order, or a count starts above
+  `max_count`.
+- No index or count in the library's own code goes out of range. Running out of memory isn't covered.
+
+## What's only tested
+
+- That the choice of reaction and the wait follow the rates. Generated tables are compared with the
+  textbook method event by event, and simple models with their known distributions.
+- That a moment shows all the events up to it and none after it.
+- That `RanAway` is reported only for good reason, and at the same event however you sample.
+- Handing each report to your callback, and everything on the Rust side.
+
+## Where things are
+
+| Path | What it has |
+|-|-|
+| kinetics.stet | What Rust calls, and the checks on its input |
+| engine/ | A reaction's arithmetic, the weighted choice, the clock and the event loop |
+| tests/ | Simple models against their known answers |
+| hosts/rust/ | The gene switch, its plots, and tests of the built library |
+| test/hosts.sh | Builds the crate, and runs the Rust tests and both examples |
