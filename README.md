@@ -85,7 +85,7 @@ second, and a table of a million reactions at about half a million.
 - A table is refused exactly if it has a negative or non-finite rate or an unknown species. A run is
   refused exactly if a time is negative, non-finite or out of order, or a count starts above
   `max_count`.
-- No index or count in the library's own code goes out of range. Running out of memory isn't covered.
+- No index or molecule count goes out of range during a run. Running out of memory isn't covered.
 
 ## What's only tested
 
