@@ -118,6 +118,18 @@ export fn Model.simulate(
     result.events <= cutoffs.max_events and result.counts.all(count => count <= cutoffs.max_count)
   }
 
+  // A species is only blamed if a reaction that can fire would take it above `max_count`.
+  claim if succeeds and result.ending is :ran_away(:too_many_molecules(species)) {
+    any rule in @network.rules {
+      rule.reaction.can_fire(result.counts)
+        and rule.reaction.overgrows(species, result.counts, cutoffs.max_count)
+    }
+  }
+
+  claim if succeeds and result.ending is :ran_away(:too_many_events) {
+    result.events == cutoffs.max_events and not @network.is_dead(result.counts)
+  }
+
   claim fails == (not are_moments(times) or @start.any(count => count > cutoffs.max_count))
 
   check_times(times)

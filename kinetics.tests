@@ -95,6 +95,21 @@ test "growth ends at max_count, and moments that weren't reached aren't made up"
   expect report.outcome.counts == [0, 500] and report.outcome.events == 498
 }
 
+test "a species that starts at max_count and only decays hasn't run away" (seed: u64) {
+  decay = Model([reaction([0], [], 1.0)], [5])
+  ended = record(decay, seed, [1e6], Cutoffs { ..generous, max_count: 5 }).outcome
+  expect ended.ending == :died_out and ended.counts == [0]
+}
+
+test "the species that's blamed is the one that would pass max_count" (seed: u64) {
+  // Species 0 is a gene. It makes species 1 and 2, and one of those has a head start.
+  ahead = each(1, 2)
+  start: List<Size> = if ahead == 1 { [1, 3, 0] } else { [1, 0, 3] }
+  model = Model([reaction([0], [0, 1, 2], 1.0)], start)
+  ended = record(model, seed, [1e6], Cutoffs { ..generous, max_count: 10 }).outcome
+  expect ended.ending == :ran_away(:too_many_molecules(ahead)) and ended.counts[ahead] == 10
+}
+
 test "a run is given up at the same event however often it's sampled" (seed: u64) {
   growing = Model([reaction([0], [0, 0], 2.0), reaction([0], [], 1.0)], [5])
   cutoffs = each(Cutoffs { ..generous, max_count: 30 }, Cutoffs { ..generous, max_events: 30 })

@@ -35,6 +35,13 @@ pub spec fn Reaction.has_room(self, counts: [Size]) -> Bool {
   every species in 0..counts.size { counts[species] + @net_change(species) <= 1 << 56 }
 }
 
+// Firing would make more of this species, and take it above `max_count`.
+pub spec fn Reaction.overgrows(self, species: Species, counts: [Size], max_count: Size) -> Bool {
+  species < counts.size
+    and @net_change(species) > 0
+    and counts[species] + @net_change(species) > max_count
+}
+
 // The reaction can fire at the counts `before`, and leaves the counts `after` if it does.
 pub spec fn Reaction.turns(self, before: [Size], after: [Size]) -> Bool {
   @can_fire(before)
@@ -130,6 +137,10 @@ pub fn Rule.overgrown_species(self, counts: [Size], max_count: Size) -> Species?
     every species in 0..counts.size {
       counts[species] + @reaction.net_change(species) <= max(counts[species], max_count)
     }
+  }
+
+  claim if result is some(species) and counts.all(count => count <= max_count) {
+    @reaction.overgrows(species, counts, max_count)
   }
 
   for species, change in @changes {

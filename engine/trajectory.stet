@@ -68,10 +68,23 @@ pub spec fn Trajectory.is_within(self, cutoffs: Cutoffs) -> Bool {
   @events <= cutoffs.max_events and every count in @counts { count <= cutoffs.max_count }
 }
 
+// What `runaway` says of this trajectory is so.
+pub spec fn Trajectory.has_run_away(self, runaway: Runaway, cutoffs: Cutoffs) -> Bool {
+  match runaway {
+    :too_many_molecules(species) => any rule in @network.rules {
+      rule.reaction.can_fire(@counts)
+        and rule.reaction.overgrows(species, @counts, cutoffs.max_count)
+    }
+    :too_many_events => @events == cutoffs.max_events and not @network.is_dead(@counts)
+    :too_fast => @propensities.total() == F64.infinity()
+  }
+}
+
 // Fires every event up to and including `time`, or else says why it couldn't.
 pub fn Trajectory.advance_to(edit self, time: F64, cutoffs: Cutoffs) -> Runaway? {
   claim identical(@network, old @network)
   claim if (old self).is_within(cutoffs) { @is_within(cutoffs) }
+  claim if (old self).is_within(cutoffs) and result is some(why) { @has_run_away(why, cutoffs) }
   claim terminates
   claim identical(advanced(old self, time, cutoffs), some((self, result)))
 
@@ -130,6 +143,7 @@ fn Trajectory.step(edit self, cutoffs: Cutoffs) -> Runaway? {
 
   claim if result is not none { @counts == old @counts and @events == old @events }
   claim if (old self).is_within(cutoffs) { @is_within(cutoffs) }
+  claim if (old self).is_within(cutoffs) and result is some(why) { @has_run_away(why, cutoffs) }
 
   total = @propensities.total()
   if not total.is_finite() { return :too_fast }
