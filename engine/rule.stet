@@ -1,5 +1,7 @@
 // One reaction: how often it fires, and what it does to the counts.
 
+part mass_action
+
 // A kind of molecule, named by its position in the list of counts.
 pub type Species = Size
 
@@ -98,11 +100,15 @@ pub fn Rule.propensity(self, counts: [Size]) -> F64 {
   proved require @reaction.is_valid(counts.size)
   claim result >= 0.0
   claim (result > 0.0) == @reaction.can_fire(counts)
+  claim result == @mass_action(counts)
 
   if @reaction.rate == 0.0 { return 0.0 }
 
   var propensity = @reaction.rate
   for species, needed in @needs {
+    invariant propensity
+      == times_all_ways(@reaction.rate, @needs.entry_list()[..@needs.size - _rest.size()], counts)
+
     if counts[species] < needed { return 0.0 }
     propensity = times_choices(propensity, counts[species], needed)
   }
@@ -115,12 +121,14 @@ pub fn Rule.propensity(self, counts: [Size]) -> F64 {
 fn times_choices(rate: F64, count: Size, needed: Int) -> F64 {
   require 1 <= needed <= count
   claim if rate > 0.0 { result > 0.0 }
+  claim identical(result, times_ways(rate, count, needed))
 
   if needed == 1 { return rate * F64(count) }
 
   var product = rate
   for i in 1..=needed {
     invariant if rate > 0.0 { product > 0.0 }
+    invariant identical(product, times_factors(rate, count - needed, i - 1))
 
     factor = 1.0 + F64(count - needed) / F64(i)
     prove factor >= 1.0

@@ -1,3 +1,5 @@
+import big
+
 fn propensity_of(reactants: List<Species>, rate: F64, counts: List<Size>) -> F64 {
   Rule(Reaction { reactants, products: [], rate }).propensity(counts)
 }
@@ -12,6 +14,34 @@ test "a propensity is the rate times the number of sets of reactants" {
   expect propensity_of([0, 0], 3.0, [5]) == 30.0
   expect propensity_of([0, 0, 0], 1.0, [6]) == 20.0
   expect propensity_of([0, 1, 0], 1.0, [4, 7]) == 42.0
+}
+
+type Kind = Int where 0 <= it < 3
+type Reactants = List<Kind> where it.size <= 9
+
+// Counts the sets of reactants in whole numbers, with no rounding.
+fn exact_sets(reactants: [Species], counts: [Size]) -> big.Integer {
+  var ways = big.Integer.from_int(1), orders = big.Integer.from_int(1)
+  for at, species in reactants {
+    picked = reactants[..at].count(other => other == species)
+    ways = ways.mul_int(max(counts[species] - picked, 0))
+    orders = orders.mul_int(picked + 1)
+  }
+
+  (ways.div_rem_floor(orders) else panic("there's always an order")).quotient
+}
+
+test "a propensity is right to 14 digits, from a few molecules up to the most there can be" (
+  kinds: Reactants,
+  most: [Size; 3],
+) {
+  rate = each(1e-200, 0.3, 1e100)
+  reactants = kinds.map(kind => Size(kind))
+  for halvings in 0..=56 {
+    counts = most.map(count => Size(((1 << 56) - count) >> halvings))
+    exact = rate * (exact_sets(reactants, counts).to_float() else panic("it's below 2^504"))
+    expect propensity_of(reactants, rate, counts).is_near(exact, 1e-14 * exact)
+  }
 }
 
 test "a lone molecule can't pair with itself" {
