@@ -25,6 +25,29 @@ spec fn times_factors(rate: F64, left: Size, taken: Size) -> F64 {
   times_factors(rate, left, taken - 1) * (1.0 + F64(left) / F64(taken))
 }
 
+pub proof fn only_reactants_matter(rule: Rule, before: [Size], after: [Size]) {
+  require before.size == after.size
+  require every species in 0..before.size {
+    if rule.needs.has(species) { before[species] == after[species] }
+  }
+
+  claim identical(rule.mass_action(before), rule.mass_action(after))
+
+  prove rule.reaction.can_fire(before) == rule.reaction.can_fire(after)
+
+  only_needs_matter(rule.reaction.rate, rule.needs.entry_list(), before, after)
+}
+
+proof fn only_needs_matter(
+  rate: F64,
+  needs: [MapEntry<Species, Int>],
+  before: [Size],
+  after: [Size],
+) {
+  require every need in needs { before.get(need.key) == after.get(need.key) }
+  claim identical(times_all_ways(rate, needs, before), times_all_ways(rate, needs, after))
+}
+
 // `mass_action` has the shape of the code, and could share a mistake with it. So the lemmas below
 // hold it to the formulas that a textbook prints, for reactions of up to two molecules.
 

@@ -4,7 +4,7 @@ import random
 
 import ./instant { Instant }
 import ./network { Network }
-import ./rule { Rule, Species }
+import ./rule { Rule, Species, only_reactants_matter }
 import ./sum_tree { SumTree }
 
 // When to give up on a system that runs away. A run ends before the event that would pass either.
@@ -39,10 +39,12 @@ pub type Trajectory {
   claim @counts.size == @network.readers.size and @propensities.size == @network.rules.size
   claim every index in 0..@propensities.size { is_current(@network, @propensities, @counts, index) }
 
-// A reaction has a chance of coming next exactly when it can fire.
+// A reaction's weight is the propensity that the counts give it. So it has a chance of coming next
+// exactly when it can fire.
 spec fn is_current(network: Network, propensities: SumTree, counts: [Size], index: Int) -> Bool {
   0 <= index < propensities.size == network.rules.size
     and (propensities.weight(index) > 0.0) == network.rules[index].reaction.can_fire(counts)
+    and propensities.weight(index) == network.rules[index].mass_action(counts)
 }
 
 pub fn Trajectory.new(network: Network, counts: [Size], seed: u64) -> Trajectory {
@@ -177,6 +179,16 @@ fn fire(network: Network, rule: Rule, edit counts: [Size], edit propensities: Su
   }
 
   rule.fire(edit counts)
+  prove every other in network.rules {
+    if every species in 0..counts.size {
+      not (other.needs.has(species) and rule.changes.has(species))
+    } {
+      identical(other.mass_action(counts), other.mass_action(old counts))
+    }
+  } by {
+    only_reactants_matter(other, old counts, counts)
+  }
+
   prove every index, other in network.rules {
     is_current(network, propensities, counts, index)
       or any species in 0..counts.size { other.needs.has(species) and rule.changes.has(species) }
