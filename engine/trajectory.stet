@@ -1,10 +1,12 @@
 // One random history of a network, by Gillespie's direct method.
 
+part history
+
 import random
 
 import ./instant { Instant }
 import ./network { Network }
-import ./rule { Rule, Species, only_reactants_matter }
+import ./rule { Reaction, Rule, Species, only_reactants_matter }
 import ./sum_tree { SumTree }
 
 // When to give up on a system that runs away. A run ends before the event that would pass either.
@@ -50,6 +52,7 @@ spec fn is_current(network: Network, propensities: SumTree, counts: [Size], inde
 pub fn Trajectory.new(network: Network, counts: [Size], seed: u64) -> Trajectory {
   proved require counts.size == network.readers.size
   claim identical(result.network, network) and result.counts == counts and result.events == 0
+  claim result.last_event.time == 0.0 and result.is_scheduled_by(random.new(seed))
 
   var propensities = SumTree(network.rules.size), rng = random.new(seed)
   for index, rule in network.rules { propensities.set(index, rule.propensity(counts)) }
@@ -143,7 +146,28 @@ fn Trajectory.step(edit self, cutoffs: Cutoffs) -> Runaway? {
       and any rule in @network.rules { rule.reaction.turns(old @counts, @counts) }
   }
 
-  claim if result is not none { @counts == old @counts and @events == old @events }
+  // It takes two fresh random numbers. One picks the reaction, and the other the next wait.
+  claim if result is none {
+    (old self).next_reaction() is some(reaction)
+      and reaction.turns(old @counts, @counts)
+      and identical(@last_event, old @next_event)
+      and @is_scheduled_by(drawn(old @rng).1)
+  }
+
+  claim if result is not none {
+    @counts == old @counts
+      and @events == old @events
+      and identical(@last_event, old @last_event)
+      and identical(@next_event, old @next_event)
+  }
+
+  // It's refused only for the reason that it gives.
+  claim (result is some(:too_fast)) == not (old @propensities).total().is_finite()
+  claim if (old self).is_within(cutoffs) and result is some(:too_many_molecules(species)) {
+    (old self).next_reaction() is some(reaction)
+      and reaction.overgrows(species, @counts, cutoffs.max_count)
+  }
+
   claim if (old self).is_within(cutoffs) { @is_within(cutoffs) }
   claim if (old self).is_within(cutoffs) and result is some(why) { @has_run_away(why, cutoffs) }
 
