@@ -6,7 +6,9 @@ must only panic explicitly
 
 import ./engine/network { Network }
 import ./engine/rule
-import ./engine/trajectory { Trajectory, advanced, pausing_changes_nothing }
+import ./engine/trajectory {
+  Trajectory, advanced, advancing_follows_the_history, pausing_changes_nothing,
+}
 
 pub type Species = rule.Species
 pub type Reaction = rule.Reaction
@@ -95,10 +97,37 @@ export fn Model.simulate(
   cutoffs: Cutoffs,
   observe: fn(F64, [Size]) -> Control,
 ) -> Outcome fails BadRun {
+  spec first = Trajectory(@network, @start, seed)
+
+  // A moment shows the seed's one history, with every event up to that moment and none after it.
+  claim before report(time, counts, _) {
+    any events in 0..=cutoffs.max_events { first.shows(time, events, counts) }
+  }
+
+  // The outcome is a point in that same history.
+  claim if succeeds {
+    first.after(result.events) is some(end)
+      and result.counts == end.counts
+      and identical(result.last_event_time, end.last_event.time)
+  }
+
+  // That's the last moment that was reported, unless the run had to be given up before the next.
+  claim if succeeds {
+    reported = report.calls.size
+    if result.ending is :ran_away(why) {
+      reported < times.size and first.runs_away(times[reported], result.events, why, cutoffs)
+    } else if reported == 0 {
+      result.events == 0
+    } else {
+      first.shows(times[reported - 1], result.events, result.counts)
+        and last report(_, counts, _) returned _
+        and counts == result.counts
+    }
+  }
+
   // The counts at a moment are those of a run that went straight there, whatever else was sampled.
   claim before report(time, counts, _) {
-    advanced(Trajectory(@network, @start, seed), time, cutoffs) is some((straight, none))
-      and counts == straight.counts
+    advanced(first, time, cutoffs) is some((straight, none)) and counts == straight.counts
   }
 
   // The callback gets the moments in order, and isn't called again once it has said to stop.
@@ -138,7 +167,6 @@ export fn Model.simulate(
   }
 
   var run = Trajectory(@network, @start, seed)
-  spec first = run
   for at, time in times {
     invariant if at == 0 {
       identical(run, first)
@@ -148,7 +176,14 @@ export fn Model.simulate(
 
     invariant report.calls.size == at and not (report returned :stop)
     invariant identical(run.network, @network) and run.is_within(cutoffs)
+    invariant first.leads_to(run)
+    invariant if at > 0 {
+      first.shows(times[at - 1], run.events, run.counts)
+        and last report(_, counts, _) returned _
+        and counts == run.counts
+    }
 
+    proof advancing_follows_the_history(first, first, time, cutoffs)
     proof pausing_changes_nothing(first, times[max(at - 1, 0)], time, cutoffs)
     if run.advance_to(time, cutoffs) is some(runaway) { return outcome(run, :ran_away(runaway)) }
     if report(time, run.counts, observe) is :stop { return outcome(run, :stopped) }

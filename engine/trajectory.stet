@@ -73,23 +73,10 @@ pub spec fn Trajectory.is_within(self, cutoffs: Cutoffs) -> Bool {
   @events <= cutoffs.max_events and every count in @counts { count <= cutoffs.max_count }
 }
 
-// What `runaway` says of this trajectory is so.
-pub spec fn Trajectory.has_run_away(self, runaway: Runaway, cutoffs: Cutoffs) -> Bool {
-  match runaway {
-    :too_many_molecules(species) => any rule in @network.rules {
-      rule.reaction.can_fire(@counts)
-        and rule.reaction.overgrows(species, @counts, cutoffs.max_count)
-    }
-    :too_many_events => @events == cutoffs.max_events and not @network.is_dead(@counts)
-    :too_fast => @propensities.total() == F64.infinity()
-  }
-}
-
 // Fires every event up to and including `time`, or else says why it couldn't.
 pub fn Trajectory.advance_to(edit self, time: F64, cutoffs: Cutoffs) -> Runaway? {
   claim identical(@network, old @network)
   claim if (old self).is_within(cutoffs) { @is_within(cutoffs) }
-  claim if (old self).is_within(cutoffs) and result is some(why) { @has_run_away(why, cutoffs) }
   claim terminates
   claim identical(advanced(old self, time, cutoffs), some((self, result)))
 
@@ -161,15 +148,10 @@ fn Trajectory.step(edit self, cutoffs: Cutoffs) -> Runaway? {
       and identical(@next_event, old @next_event)
   }
 
-  // It's refused only for the reason that it gives.
-  claim (result is some(:too_fast)) == not (old @propensities).total().is_finite()
-  claim if (old self).is_within(cutoffs) and result is some(:too_many_molecules(species)) {
-    (old self).next_reaction() is some(reaction)
-      and reaction.overgrows(species, @counts, cutoffs.max_count)
-  }
-
   claim if (old self).is_within(cutoffs) { @is_within(cutoffs) }
-  claim if (old self).is_within(cutoffs) and result is some(why) { @has_run_away(why, cutoffs) }
+  claim if (old self).is_within(cutoffs) and result is some(why) {
+    (old self).must_give_up(why, cutoffs)
+  }
 
   total = @propensities.total()
   if not total.is_finite() { return :too_fast }
