@@ -72,6 +72,19 @@ pub type Model { network: Network, start: List<Size> }
 // `counts` has the starting count of each species.
 export fn Model.new(reactions: [Reaction], counts: [Size]) -> Model fails BadModel {
   claim succeeds == every reaction in reactions { reaction.is_valid(counts.size) }
+
+  // A refusal points to a reaction that has that fault.
+  claim if fails :bad_rate(index) {
+    index < reactions.size and not (0.0 <= reactions[index].rate < F64.infinity())
+  }
+
+  claim if fails :unknown_species(index) {
+    index < reactions.size
+      and any species in reactions[index].reactants + reactions[index].products {
+        species >= counts.size
+      }
+  }
+
   claim if succeeds {
     result.start == counts
       and result.network.rules.size == reactions.size
@@ -161,6 +174,11 @@ export fn Model.simulate(
 
   claim fails == (not are_moments(times) or @start.any(count => count > cutoffs.max_count))
 
+  // A refusal points to a real fault, and comes before any callback.
+  claim if fails problem {
+    problem.is_true_of(times, @start, cutoffs) and report never called
+  }
+
   check_times(times)
   if @start.find_where(count => count > cutoffs.max_count) is some(species) {
     fail :starts_above_max_count(species)
@@ -204,6 +222,14 @@ fn outcome(run: Trajectory, ending: Ending) -> Outcome {
 spec fn are_moments(times: [F64]) -> Bool {
   every at, time in times {
     time.is_finite() and time >= 0.0 and (at == 0 or times[at - 1] <= time)
+  }
+}
+
+spec fn BadRun.is_true_of(self, times: [F64], start: [Size], cutoffs: Cutoffs) -> Bool {
+  match self {
+    :bad_time(index) => index < times.size and not (0.0 <= times[index] < F64.infinity())
+    :time_out_of_order(index) => 0 < index < times.size and times[index] < times[index - 1]
+    :starts_above_max_count(species) => species < start.size and start[species] > cutoffs.max_count
   }
 }
 

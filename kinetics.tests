@@ -162,6 +162,15 @@ test "a bad run is refused before any callback" {
   expect record(model, 1, [0.0], Cutoffs { ..generous, max_count: 3 }) succeeds
 }
 
+test "a refusal says in words what's at fault" {
+  expect "{BadModel.bad_rate(1)}" == "the rate of reactions[1] is negative or isn't finite"
+  expect "{BadModel.unknown_species(2)}"
+    == "reactions[2] names a species that has no starting count"
+  expect "{BadRun.bad_time(3)}" == "times[3] is negative or isn't finite"
+  expect "{BadRun.time_out_of_order(4)}" == "times[4] is earlier than the time before it"
+  expect "{BadRun.starts_above_max_count(5)}" == "species 5 starts with more than max_count"
+}
+
 fn refused(model: Model, times: [F64], cutoffs: Cutoffs) -> Outcome {
   model.simulate(1, times, cutoffs, (_, _) => panic("a refused run called back"))
 }
