@@ -18,6 +18,21 @@ test "time never runs backward" (waits: List<F64>) {
   }
 }
 
+test "time doesn't run backward after a sum that was rounded up" {
+  rounded_up = Instant.start().plus(1e16).plus(each(1.0, 1.25, 3.0))
+  expect rounded_up.plus(each(0.0, 5e-324, 0.25)).time >= rounded_up.time
+}
+
+test "the time is the exact sum of the waits, to its last digit" (waits: List<(u32, u8)>) {
+  var now = Instant.start(), exact: i128 = 0
+  for (digits, scale) in waits {
+    wait = i128(digits) << (scale % 48)
+    now = now.plus(F64(wait))
+    exact += wait
+    expect now.time.is_near(F64(exact), F64.epsilon() * F64(exact))
+  }
+}
+
 test "an endless wait never comes" {
   expect Instant.start().plus(F64.infinity()).time == F64.infinity()
 }

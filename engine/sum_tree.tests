@@ -24,6 +24,27 @@ test "each index gets as many points as its weight" (edits: List<(Slot, u8)>) {
   expect tree.total() == F64(point)
 }
 
+test "each index gets its own points in a tree of any size" {
+  size = each(2, 3, 4, 5, 1023, 1024, 1025, 70_000)
+  weights = List.filled_by(size, index => F64(index % 3 + 1) * F64(index % 7))
+  tree = tree_of(weights)
+  var start = 0.0
+  for index, weight in weights {
+    if weight == 0.0 { continue }
+    expect tree.find(start) == index
+    start += weight
+    expect tree.find(start.nextafter(0.0)) == index
+  }
+
+  expect tree.total() == start
+}
+
+test "a rare weight is found beside a common one, on either side" {
+  rare = (1.0).ldexp(-52)
+  expect tree_of([rare, 1.0]).find(each(0.0, rare.nextafter(0.0))) == 0
+  expect tree_of([1.0, rare]).find(1.0) == 1
+}
+
 test "a tree may have one weight, or none" {
   expect tree_of([]).total() == 0.0
   expect tree_of([2.5]).total() == 2.5 and tree_of([2.5]).find(1.0) == 0

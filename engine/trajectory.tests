@@ -1,5 +1,3 @@
-import ./rule { Reaction }
-
 // There are few species and few molecules, so that reactions often compete and often run dry. Rates
 // are whole numbers, so that sums of propensities hardly depend on the order they're added in.
 type Few = Int where 0 <= it <= 3
@@ -15,38 +13,38 @@ fn reaction_of(row: Row) -> Reaction {
 }
 
 // Counts the ways to pick the reactants one by one, and divides out the orders of those alike.
-fn plain_propensity(row: Row, counts: [Int]) -> F64 {
-  var ways = 1, orders = 1
-  for at, species in row.reactants {
-    picked = row.reactants[..at].count(other => other == species)
-    ways *= max(counts[species] - picked, 0)
-    orders *= picked + 1
+fn plain_propensity(reaction: Reaction, counts: [Size]) -> F64 {
+  var ways = 1.0, orders = 1.0
+  for at, species in reaction.reactants {
+    picked = reaction.reactants[..at].count(other => other == species)
+    ways *= F64(max(counts[species] - picked, 0))
+    orders *= F64(picked + 1)
   }
 
-  F64(row.rate * ways / orders)
+  reaction.rate * (ways / orders)
 }
 
-data Event { time: F64, counts: List<Int> }
+data Event { time: F64, counts: List<Size> }
 
 // The method as a textbook gives it, with nothing kept from one event to the next.
-fn plain_history(rows: [Row], start: [Few], seed: u64, length: Int) -> List<Event> {
-  var rng = random.new(seed), time = 0.0, counts = start.map(count => Int(count))
+fn plain_history(reactions: [Reaction], start: [Size], seed: u64, length: Int) -> List<Event> {
+  var rng = random.new(seed), time = 0.0, counts = copy start
   var history = List<Event>()
   for _ in 0..length {
     var total = 0.0
-    for row in rows { total += plain_propensity(row, counts) }
+    for reaction in reactions { total += plain_propensity(reaction, counts) }
     if total == 0.0 { break }
 
     time += -(1.0 - rng.float()).ln() / total
     point = rng.float() * total
-    var chosen = 0, passed = plain_propensity(rows[0], counts)
+    var chosen = 0, passed = plain_propensity(reactions[0], counts)
     while passed <= point {
       chosen += 1
-      passed += plain_propensity(rows[chosen], counts)
+      passed += plain_propensity(reactions[chosen], counts)
     }
 
-    for species in rows[chosen].reactants { counts[species] -= 1 }
-    for species in rows[chosen].products { counts[species] += 1 }
+    for species in reactions[chosen].reactants { counts[species] -= 1 }
+    for species in reactions[chosen].products { counts[species] += 1 }
     history.push(Event { time, counts })
   }
 
@@ -55,22 +53,59 @@ fn plain_history(rows: [Row], start: [Few], seed: u64, length: Int) -> List<Even
 
 const generous = Cutoffs { max_count: 1000, max_events: 1000 }
 
+fn expect_textbook_history(reactions: [Reaction], start: [Size], seed: u64, length: Int) {
+  network = Network(reactions, start.size)
+  var trajectory = Trajectory(network, start, seed)
+  history = plain_history(reactions, start, seed, length)
+  for event in history {
+    expect not trajectory.has_died_out()
+    expect trajectory.step(no_cutoffs) is none
+    expect trajectory.counts == event.counts
+    expect trajectory.last_event.time.is_near(event.time, 1e-12 * event.time)
+  }
+
+  if history.size < length { expect trajectory.has_died_out() }
+}
+
 test "each event is the one that the textbook method gives" (
   rows: List<Row>,
   start: [Few; 4],
   seed: u64,
 ) {
-  network = Network(rows.map(reaction_of), 4)
-  var trajectory = Trajectory(network, start.map(count => Size(count)), seed)
-  history = plain_history(rows, start, seed, 60)
-  for event in history {
-    expect not trajectory.has_died_out()
-    expect trajectory.step(generous) is none
-    expect trajectory.counts.map(count => Int(count)) == event.counts
-    expect trajectory.last_event.time.is_near(event.time, 1e-12 * event.time)
+  expect_textbook_history(rows.map(reaction_of), start.map(count => Size(count)), seed, 60)
+}
+
+// Makes up a table whose reactions are all about as likely when each species has `level` molecules,
+// so that a wrong propensity for any of them shows.
+fn balanced_table(size: Size, species: Size, level: Size, pace: F64, seed: u64) -> List<Reaction> {
+  var rng = random.new(seed), reactions = List<Reaction>()
+  for _ in 0..size {
+    reactants = List.filled_by(rng.below(4), _ => Size(rng.below(species)))
+    products = List.filled_by(rng.below(4), _ => Size(rng.below(species)))
+    rate = pace * rng.float() / F64(level).powi(reactants.size)
+    reactions.push(Reaction { reactants, products, rate })
   }
 
-  if history.size < 60 { expect trajectory.has_died_out() }
+  reactions
+}
+
+test "it's the textbook's event with many molecules, and at any pace" (table: u64, seed: u64) {
+  for level in [Size(100), 100_000, 1 << 33, 1 << 55] {
+    for pace in [1e-200, 1.0, 1e200] {
+      expect_textbook_history(balanced_table(8, 3, level, pace, table), [level; 3], seed, 20)
+    }
+  }
+}
+
+test "it's the textbook's event in a large table" {
+  expect_textbook_history(balanced_table(3000, 300, 3, 1.0, 1), List.filled(300, 3), 2, 200)
+}
+
+test "it's the textbook's event all through a long run" {
+  birth = Reaction { reactants: [], products: [0], rate: 30.0 }
+  pairing = Reaction { reactants: [0, 0], products: [1], rate: 0.7 }
+  decay = Reaction { reactants: [1], products: [], rate: 1.3 }
+  expect_textbook_history([birth, pairing, decay], [0, 0], 3, 200_000)
 }
 
 test "an event counts from its own moment on" {

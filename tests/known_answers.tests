@@ -66,6 +66,26 @@ test "rival reactions win in proportion to their propensities, after an exponent
   })
 }
 
+test "rivals with very many molecules still win in proportion to their propensities" {
+  // Their propensities are 2, 3 and 5, and only one event is allowed.
+  rivals = [reaction([0], [3], 2e-15), reaction([0, 1], [4], 3e-24), reaction([2, 2], [5], 1e-23)]
+  model = Model(rivals, [1_000_000_000_000_000, 1_000_000_000, 1_000_000_000_000, 0, 0, 0])
+  one_event = Cutoffs { max_count: 1 << 56, max_events: 1 }
+  outcomes =
+    List.filled_by(runs, seed => model.simulate(u64(seed), [1e6], one_event, (_, _) => :proceed))
+  for (product, chance) in [(3, 0.2), (4, 0.3), (5, 0.5)] {
+    expect has_chance(outcomes, chance, outcome => outcome.counts[product] == 1)
+  }
+
+  expect has_mean(outcomes.map(outcome => outcome.last_event_time), 0.1, 0.01)
+}
+
+test "half of a large sample decays in a half-life" {
+  survivors = Model([reaction([0], [], 1.0)], [400_000])
+    .simulate(1, [(2.0).ln()], generous, (_, _) => :proceed).counts[0]
+  expect has_mean([F64(survivors)], 200_000.0, 100_000.0)
+}
+
 test "pairing and splitting settle where they balance" {
   // Four molecules make 6 pairs and two make 1, so 4, 2 and 0 are free in the ratio 1 : 6 : 3.
   model = Model([reaction([0, 0], [1], 1.0), reaction([1], [0, 0], 1.0)], [4, 0])
