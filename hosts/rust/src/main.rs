@@ -1,5 +1,7 @@
 //! Asks whether a gene switch flips by chance when a cell has only a few copies of its proteins.
 mod experiment;
+#[cfg(test)]
+mod master_equation;
 mod plot;
 mod switch;
 
