@@ -16,3 +16,8 @@ DiedOut, last event at 5.41"
 cargo run --offline --quiet --release ../../dist/switch.svg >../../dist/switch.txt
 grep -q "cells that flipped" ../../dist/switch.txt
 grep -q "Percent of 500 cells" ../../dist/switch.svg
+
+# README.md has to show what the experiment prints, and the example as it is.
+cd ../..
+sed -n '/^    500 cells/,/^ *160 /p' README.md | cut -c5- | diff - dist/switch.txt
+sed -n '/^```rust$/,/^```$/p' README.md | sed '1d;$d' | diff - hosts/rust/examples/pairing.rs

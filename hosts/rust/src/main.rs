@@ -74,3 +74,24 @@ fn flips_chart(experiments: &[Experiment]) -> Chart {
         lines: experiments.iter().zip(SIZE_COLORS).map(line).collect(),
     }
 }
+
+#[cfg(test)]
+mod tests {
+    use super::*;
+
+    #[test]
+    fn each_protein_is_plotted_under_its_own_name() {
+        let chart = cell_chart(20).unwrap();
+        let starts: Vec<_> =
+            chart.lines.iter().map(|line| (&*line.label, line.points[0])).collect();
+        assert_eq!(starts, [("protein A", (0.0, 20.0)), ("protein B", (0.0, 0.0))]);
+        assert!(chart.lines.iter().flat_map(|line| &line.points).all(|&(_, y)| y <= chart.y_max));
+    }
+
+    #[test]
+    fn the_plot_of_flips_is_a_percentage_of_all_the_cells() {
+        let chart = flips_chart(&[Experiment { copies: 10, cells: 4, flips: vec![3.0, 8.0] }]);
+        assert_eq!(chart.lines[0].label, "10 copies");
+        assert_eq!(chart.lines[0].points, [(0.0, 0.0), (3.0, 25.0), (8.0, 50.0), (DURATION, 50.0)]);
+    }
+}

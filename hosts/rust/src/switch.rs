@@ -126,6 +126,22 @@ mod tests {
     }
 
     #[test]
+    fn a_cell_starts_with_a_on_and_is_sampled_ten_times_a_lifetime() {
+        let history = Switch::new(160).unwrap().history(0).unwrap();
+        assert_eq!(history[0], Sample { time: 0.0, a: 160, b: 0 });
+        assert_eq!((history.len(), history[1].time, history[2000].time), (2001, 0.1, 200.0));
+    }
+
+    #[test]
+    fn a_cell_that_runs_away_is_not_counted_as_steady() {
+        let explosion = reaction(&[PROTEIN_A], &[PROTEIN_A, PROTEIN_A], 1.0);
+        let model = Model::new(&[explosion], &[1, 0]).unwrap();
+        let switch = Switch { model, ..Switch::new(10).unwrap() };
+        let error = switch.first_flip(3).unwrap_err();
+        assert_eq!(error.to_string(), "cell 3 ran away: TooManyMolecules(0)");
+    }
+
+    #[test]
     fn a_small_lead_is_not_a_flip() {
         let switch = Switch::new(20).unwrap();
         assert!(!switch.has_flipped(Sample { time: 1.0, a: 2, b: 16 }));

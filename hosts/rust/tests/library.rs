@@ -39,6 +39,20 @@ fn a_million_samples_leave_the_history_as_it_was() {
 }
 
 #[test]
+fn the_callback_gets_every_count_and_time_exactly() {
+    let counts: Vec<usize> = (0..1000).map(|i| (1 << 56) - i).collect();
+    let times = [5e-324, 0.1, 0.1, f64::MAX];
+    let mut seen = Vec::new();
+    let outcome =
+        Model::new(&[], &counts).unwrap().simulate(1, &times, &GENEROUS, |time, counts| {
+            seen.push((time, counts));
+            Ok(Control::Proceed)
+        });
+    assert_eq!(seen, times.map(|time| (time, counts.clone())));
+    assert_eq!(outcome.unwrap().counts, counts);
+}
+
+#[test]
 fn threads_that_share_a_model_get_the_same_histories() {
     let model = birth_and_death();
     let histories = || (0..200).map(|seed| run(&model, seed, &[5.0, 50.0])).collect::<Vec<_>>();
