@@ -194,7 +194,8 @@ export fn Model.simulate(
 
     invariant report.calls.size == at and not (report returned :stop)
     invariant identical(run.network, @network) and run.is_within(cutoffs)
-    invariant first.leads_to(run)
+
+    // The run is where the history was at the last moment, and that's what was reported.
     invariant if at > 0 {
       first.shows(times[at - 1], run.events, run.counts)
         and last report(_, counts, _) returned _

@@ -131,9 +131,6 @@ pub proof fn advancing_follows_the_history(
 
   if from.is_due(time) and stepped(from, cutoffs) is some((next, none)) {
     cutoffs_change_no_event(from, cutoffs)
-    prove next.events == from.events + 1
-    prove identical(first.after(next.events), some(next))
-    prove first.has_events_by(next.events, time)
     advancing_follows_the_history(first, next, time, cutoffs)
   }
 }

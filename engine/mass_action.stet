@@ -32,20 +32,6 @@ pub proof fn only_reactants_matter(rule: Rule, before: [Size], after: [Size]) {
   }
 
   claim identical(rule.mass_action(before), rule.mass_action(after))
-
-  prove rule.reaction.can_fire(before) == rule.reaction.can_fire(after)
-
-  only_needs_matter(rule.reaction.rate, rule.needs.entry_list(), before, after)
-}
-
-proof fn only_needs_matter(
-  rate: F64,
-  needs: [MapEntry<Species, Int>],
-  before: [Size],
-  after: [Size],
-) {
-  require every need in needs { before.get(need.key) == after.get(need.key) }
-  claim identical(times_all_ways(rate, needs, before), times_all_ways(rate, needs, after))
 }
 
 // `mass_action` has the shape of the code, and could share a mistake with it. So the lemmas below
@@ -61,8 +47,6 @@ spec fn is_close(found: F64, exact: F64) -> Bool { (found - exact).abs() <= 1e-1
 pub proof fn with_no_reactant(rule: Rule, counts: [Size]) {
   require rule.is_ordinary(counts), rule.reaction.reactants.is_empty()
   claim rule.mass_action(counts) == rule.reaction.rate
-
-  prove rule.needs.size == 0
 }
 
 pub proof fn with_one_reactant(rule: Rule, counts: [Size], a: Species) {
@@ -102,8 +86,6 @@ proof fn one_of_each(rate: F64, needs: [MapEntry<Species, Int>], counts: [Size])
     times_all_ways(rate, needs, counts),
     rate * F64(counts[needs[0].key]) * F64(counts[needs[1].key]),
   )
-
-  prove identical(times_all_ways(rate, needs[..1], counts), rate * F64(counts[needs[0].key]))
 }
 
 proof fn order_hardly_matters(rate: F64, a: Size, b: Size) {

@@ -201,8 +201,6 @@ fn fire(network: Network, rule: Rule, edit counts: [Size], edit propensities: Su
   }
 
   for species, _ in rule.changes {
-    invariant propensities.size == network.rules.size
-
     // A propensity can be out of date only if it depends on a species that's still to be visited.
     invariant every index, other in network.rules {
       is_current(network, propensities, counts, index)
