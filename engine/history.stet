@@ -1,4 +1,4 @@
-// What a seed's history has to be. Only claims use this file.
+// What a seed's history has to be. Only claims and tests use this file.
 
 part of trajectory
 

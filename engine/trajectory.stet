@@ -90,7 +90,11 @@ pub fn Trajectory.advance_to(edit self, time: F64, cutoffs: Cutoffs) -> Runaway?
   none
 }
 
-fn Trajectory.is_due(self, time: F64) -> Bool { not @has_died_out() and @next_event.time <= time }
+fn Trajectory.is_due(self, time: F64) -> Bool {
+  claim result == @has_another_by(time)
+
+  not @has_died_out() and @next_event.time <= time
+}
 
 // This is `step` in a form that claims can call.
 fn stepped(trajectory: Trajectory, cutoffs: Cutoffs) -> (Trajectory, Runaway?)? {
