@@ -76,24 +76,48 @@ second, and a table of a million reactions at about half a million.
 
 ## What's proved
 
+- A seed has one history, a sequence of events that doesn't depend on your moments or your cutoffs.
 - Each event is one reaction from your table that had the molecules it needs, and it changes the
   counts exactly as the table says.
-- The counts that are reported for a moment don't depend on which other moments you asked about.
+- A moment shows the history up to the first event that's later than it, and no further. So its
+  counts don't depend on which other moments you asked about.
+- The outcome's counts, number of events and last event time are those of that same history. They're
+  from the last moment that was reported, or from the point where the run was given up.
+- Each reaction's weight is its rate times the ways to choose its reactants from the current counts,
+  however large. For up to two reactants and a rate from 1e-20 to 1e20, that's the textbook's formula
+  to 14 digits. For others the proof only says which float operations are done.
+- Each event takes two fresh random numbers u and v. The wait before it is -ln(1 - u) / total, and
+  its reaction is the one that's looked up at v times the total of the weights.
 - Moments are reported in order with none skipped, and none after a stop. `Finished` and `DiedOut`
   mean that all were reported, and it's `DiedOut` exactly if no reaction can fire at the final counts.
 - A run never passes its cutoffs, and never loops forever between two moments.
+- `RanAway` is never a false alarm. Another event was due by the next moment, and it would have taken
+  the species that's named above `max_count`, or `max_events` had already fired, or the total of the
+  weights was infinite.
 - A table is refused exactly if it has a negative or non-finite rate or an unknown species. A run is
   refused exactly if a time is negative, non-finite or out of order, or a count starts above
-  `max_count`.
+  `max_count`. The refusal points to a real fault, and comes before any callback.
 - No index or molecule count goes out of range during a run. Running out of memory isn't covered.
 
 ## What's only tested
 
-- That the choice of reaction and the wait follow the rates. Generated tables are compared with the
-  textbook method event by event, and simple models with their known distributions.
-- That a moment shows all the events up to it and none after it.
-- That `RanAway` is reported only for good reason, and at the same event however you sample.
-- Handing each report to your callback, and everything on the Rust side.
+The proofs take these as they are:
+
+- **Totaling the weights, and looking one up.** They never lead to a reaction that can't fire, which
+  is proved. That each gets its fair share is tested, in trees of up to 70,000 weights.
+- **The clock.** That it adds up the waits accurately, never runs backward and is never NaN.
+- **A propensity's accuracy** with more reactants or a more extreme rate. It's compared with exact
+  arithmetic for up to nine reactants and 2^56 molecules.
+- **That all this gives the right odds,** which also depends on the random generator and on `ln`.
+  Generated tables are compared with the textbook method event by event, with few molecules and with
+  many, and simple models with their known distributions.
+- **Handing each report to your callback,** and everything on the Rust side.
+- **The gene switch.** Cells of 10 and 20 copies flip as often as its master equation says, which is
+  solved with no random numbers. Larger cells are only held to the table above, which is a record of
+  what the program printed.
+
+One thing is only checked at run time: that tallying a reaction's molecules doesn't overflow, which
+would take a list far larger than memory.
 
 ## Where things are
 
@@ -101,6 +125,7 @@ second, and a table of a million reactions at about half a million.
 |-|-|
 | kinetics.stet | What Rust calls, and the checks on its input |
 | engine/ | A reaction's arithmetic, the weighted choice, the clock and the event loop |
+| engine/mass_action.stet, engine/history.stet | What a propensity and a history have to be, for the proofs |
 | tests/ | Simple models against their known answers |
 | hosts/rust/ | The gene switch, its plots, and tests of the built library |
-| test/hosts.sh | Builds the crate, and runs the Rust tests and both examples |
+| test/hosts.sh | Builds the crate, runs the Rust tests and both examples, and checks them against this page |
