@@ -113,3 +113,16 @@ test "fast reactions keep their pace late in a long run" {
   made = model.simulate(1, [later], generous, (_, _) => :proceed).counts[2]
   expect has_mean([F64(made)], expected, expected)
 }
+
+test "a moment late in a long run shows nothing that's made after it" {
+  // Some hundred thousand molecules are made between one float and the next.
+  model = Model([reaction([0], [1], 1e-9), reaction([1], [1, 2], 1e12)], [1, 0, 0])
+  one_event = Cutoffs { ..generous, max_events: 1 }
+  triggered = model.simulate(1, [1e12], one_event, (_, _) => :proceed).last_event_time
+  expect model.simulate(1, [triggered], generous, (_, _) => :proceed).counts == [0, 1, 0]
+
+  later = triggered.nextafter(1e12)
+  expected = (later - triggered) * 1e12
+  made = model.simulate(1, [later], generous, (_, _) => :proceed).counts[2]
+  expect has_mean([F64(made)], expected, expected)
+}
