@@ -62,6 +62,13 @@ test "the same seed gives the same history however often it's sampled" (
   expect sparse.outcome == dense.outcome
 }
 
+test "last_event_time is the first moment that shows the last event" (seed: u64) {
+  ended = record(birth_and_death(), seed, [9.0]).outcome
+  expect record(birth_and_death(), seed, [ended.last_event_time]).outcome == ended
+  just_before = record(birth_and_death(), seed, [ended.last_event_time.nextafter(0.0)]).outcome
+  expect just_before.events == ended.events - 1
+}
+
 test "another seed gives another history" {
   expect record(birth_and_death(), 1, [9.0]).outcome != record(birth_and_death(), 2, [9.0]).outcome
 }

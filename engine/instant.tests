@@ -36,3 +36,17 @@ test "the time is the exact sum of the waits, to its last digit" (waits: List<(u
 test "an endless wait never comes" {
   expect Instant.start().plus(F64.infinity()).time == F64.infinity()
 }
+
+test "the time is the first float that isn't before the exact sum" (waits: List<(u32, u8)>) {
+  // Floats are more than 1 apart from 2^53 on, so a long list passes that point.
+  var exact = each(0, (1 << 53) - (1 << 32), 1 << 53, 1 << 61)
+  var now = Instant.start().plus(F64(exact))
+  for (digits, scale) in waits {
+    wait = Int(digits) << (scale % 16)
+    now = now.plus(F64(wait))
+    exact += wait
+    expect whole(now.time.nextafter(-1.0)) < exact <= whole(now.time)
+  }
+}
+
+fn whole(time: F64) -> Int { time.floor().to_int() else panic("the sum is below 2^63") }

@@ -115,3 +115,27 @@ test "an event counts from its own moment on" {
   expect trajectory.advance_to(due.nextafter(0.0), generous) is none and trajectory.counts == [1]
   expect trajectory.advance_to(due, generous) is none and trajectory.counts == [0]
 }
+
+test "however late a moment is, it has the events before it and no others" (seed: u64) {
+  // After a slow trigger, these paces give from far less than an event for each float to dozens.
+  slow = each(1e-200, 1e-9, 1.0, 1e200)
+  fast = slow * each(1e14, 1e16, 1e17)
+  trigger = Reaction { reactants: [0], products: [1], rate: slow }
+  network = Network([trigger, Reaction { reactants: [1], products: [1], rate: fast }], 2)
+  var trajectory = Trajectory(network, [1, 0], seed)
+  triggered = trajectory.next_event.time
+
+  // The model's time starts at the trigger, so it's small enough to add up plainly.
+  var rng = random.new(seed), events = 0, due = 0.0, moment = triggered
+  _ = rng.float()
+  for _ in 0..8 {
+    while due <= moment - triggered {
+      events += 1
+      _ = rng.float()
+      due += -(1.0 - rng.float()).ln() / fast
+    }
+
+    expect trajectory.advance_to(moment, no_cutoffs) is none and trajectory.events == events
+    moment = moment.nextafter(F64.infinity())
+  }
+}
