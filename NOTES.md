@@ -16,7 +16,8 @@
    up counts.
 
 ## Other rules
-- An event at exactly a sampled moment is included in that sample.
+- An event at exactly a sampled moment is included in that sample, and one that's any later isn't.
+- `last_event_time` is rounded up, so a sample at that time includes the event.
 - A moment that's listed twice is reported twice. With no moments, no event fires.
 - A rate of 0 is allowed, and switches its reaction off.
 - A reaction that changes nothing still counts as an event, and keeps a system from dying out.
