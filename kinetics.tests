@@ -1,3 +1,5 @@
+import random
+
 const generous = Cutoffs { max_count: 1_000_000, max_events: 1_000_000 }
 
 fn reaction(reactants: List<Species>, products: List<Species>, rate: F64) -> Reaction {
@@ -27,6 +29,23 @@ test "each moment is reported once, in order, and time 0 has the starting counts
   expect report.samples[0].1 == [3] and report.samples[1] == report.samples[2]
   expect report.outcome.ending == :finished and report.outcome.counts == report.samples[3].1
   expect report.outcome.last_event_time <= 4.0
+}
+
+// The first random number from this seed is exactly 0.
+const seed_of_zero: u64 = 14_092_058_508_772_706_262
+
+test "nothing has decayed at time 0, even after the shortest wait there is" {
+  var rng = random.new(seed_of_zero)
+  expect rng.float() == 0.0
+  report = record(Model([reaction([0], [], 1e-9)], [1]), seed_of_zero, [0.0])
+  expect report.samples == [(0.0, [1])] and report.outcome.ending == :finished
+}
+
+test "time 0 is reported even if the rates overflow" {
+  assembly = Model([reaction(List.filled(100, 0), [1], 1.0)], [100_000, 0])
+  expect record(assembly, 1, [0.0]).outcome.ending == :finished
+  report = record(assembly, 1, [0.0, 5e-324])
+  expect report.samples == [(0.0, [100_000, 0])] and report.outcome.ending == :ran_away(:too_fast)
 }
 
 test "with no moments, nothing happens" {
