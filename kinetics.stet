@@ -117,6 +117,12 @@ export fn Model.simulate(
     any events in 0..=cutoffs.max_events { first.shows(time, events, counts) }
   }
 
+  // Nothing happens in no time. Time 0 has the starting counts, and no run is given up before it.
+  claim before report(time, counts, _) { time > 0.0 or counts == @start }
+  claim if succeeds and result.ending is :ran_away(_) {
+    report.calls.size < times.size and times[report.calls.size] > 0.0
+  }
+
   // The outcome is a point in that same history.
   claim if succeeds {
     first.after(result.events) is some(end)
