@@ -86,8 +86,10 @@ second, and a table of a million reactions at about half a million.
 - Each reaction's weight is its rate times the ways to choose its reactants from the current counts,
   however large. For up to two reactants and a rate from 1e-20 to 1e20, that's the textbook's formula
   to 14 digits. For others the proof only says which float operations are done.
-- Each event takes two fresh random numbers u and v. The wait before it is -ln(1 - u) / total, and
-  its reaction is the one that's looked up at v times the total of the weights.
+- Each event takes two fresh random numbers u and v. The wait before it is -ln(1 - u) / total, or
+  the smallest float if that comes to 0. Its reaction is the one that's looked up at v times the total
+  of the weights.
+- Time 0 has the starting counts, and no run is given up before reporting it.
 - Moments are reported in order with none skipped, and none after a stop. `Finished` and `DiedOut`
   mean that all were reported, and it's `DiedOut` exactly if no reaction can fire at the final counts.
 - A run never passes its cutoffs, and never loops forever between two moments.

@@ -24,7 +24,7 @@ spec fn Trajectory.is_scheduled_by(self, rng: random.Rng) -> Bool {
   if @network.is_dead(@counts) { return true }
 
   (share, rest) = drawn(rng)
-  wait = -(1.0 - share).ln() / @propensities.total()
+  wait = max(-(1.0 - share).ln() / @propensities.total(), 5e-324)
   identical(@next_event, @last_event.plus(wait)) and identical(@rng, rest)
 }
 

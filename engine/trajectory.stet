@@ -53,6 +53,7 @@ pub fn Trajectory.new(network: Network, counts: [Size], seed: u64) -> Trajectory
   proved require counts.size == network.readers.size
   claim identical(result.network, network) and result.counts == counts and result.events == 0
   claim result.last_event.time == 0.0 and result.is_scheduled_by(random.new(seed))
+  claim not result.has_another_by(0.0)
 
   var propensities = SumTree(network.rules.size), rng = random.new(seed)
   for index, rule in network.rules { propensities.set(index, rule.propensity(counts)) }
@@ -233,8 +234,12 @@ fn refresh_readers(network: Network, species: Species, counts: [Size], edit prop
   }
 }
 
-// Draws the exponential wait until the next event, when events come at the rate `total`.
+// The smallest float above 0.
+const shortest_wait = 5e-324
+
+// Draws the exponential wait until the next event, when events come at the rate `total`. A true
+// wait is never 0, but the formula gives that if the random number is 0 or the total is infinite.
 fn draw_wait(edit rng: random.Rng, total: F64) -> F64 {
   if total == 0.0 { return F64.infinity() }
-  -(1.0 - rng.float()).ln() / total
+  max(-(1.0 - rng.float()).ln() / total, shortest_wait)
 }
