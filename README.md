@@ -90,9 +90,10 @@ second, and a table of a million reactions at about half a million.
   the smallest float if that comes to 0. Its reaction is the one that's looked up at v times the total
   of the weights.
 - Time 0 has the starting counts, and no run is given up before reporting it.
-- Moments are reported in order with none skipped, and none after a stop. `Finished` and `DiedOut`
-  mean that all were reported, and it's `DiedOut` exactly if no reaction can fire at the final counts.
-- A run never passes its cutoffs, and never loops forever between two moments.
+- Your callback gets each moment once, in order, with that moment's counts, and none after a stop.
+  `Finished` and `DiedOut` mean that it got them all, and it's `DiedOut` exactly if no reaction can
+  fire at the final counts.
+- A run never passes its cutoffs, and never loops forever unless your callback does.
 - `RanAway` is never a false alarm. Another event was due by the next moment, and it would have taken
   the species that's named above `max_count`, or `max_events` had already fired, or the total of the
   weights was infinite.
@@ -113,7 +114,7 @@ The proofs take these as they are:
 - **That all this gives the right odds,** which also depends on the random generator and on `ln`.
   Generated tables are compared with the textbook method event by event, with few molecules and with
   many, and simple models with their known distributions.
-- **Handing each report to your callback,** and everything on the Rust side.
+- **Everything on the Rust side,** including the generated crate that calls your closure.
 - **The gene switch.** Cells of 10 and 20 copies flip as often as its master equation says, which is
   solved with no random numbers. Larger cells are only held to the table above, which is a record of
   what the program printed.
@@ -126,6 +127,7 @@ would take a list far larger than memory.
 | Path | What it has |
 |-|-|
 | kinetics.stet | What Rust calls, and the checks on its input |
+| callback.stet | What a callback has to see, for the proofs |
 | engine/ | A reaction's arithmetic, the weighted choice, the clock and the event loop |
 | engine/mass_action.stet, engine/history.stet | What a propensity and a history have to be, for the proofs |
 | tests/ | Simple models against their known answers |

@@ -2,6 +2,8 @@
 
 pub module
 
+part callback
+
 must only panic explicitly
 
 import ./engine/network { Network }

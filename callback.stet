@@ -1,0 +1,49 @@
+// What the caller's own callback sees. Nothing calls this file, which is here for its claims.
+
+part of kinetics
+
+data Sample { time: F64, counts: List<Size> }
+
+// The claims of `simulate` are about `report`, and wouldn't notice a call that went round it or an
+// answer that it dropped. These are about a real callback. It notes what it's given and stops the
+// run at its call number `stop_at`, which is all that any callback can do to a run.
+fn watch(
+  model: Model,
+  seed: u64,
+  times: [F64],
+  cutoffs: Cutoffs,
+  stop_at: Size,
+  edit seen: List<Sample>,
+) -> Outcome fails BadRun {
+  require seen.is_empty()
+
+  spec first = Trajectory(model.network, model.start, seed)
+
+  // It's called with each moment in turn, and the counts that the history has then.
+  claim seen.size <= times.size
+  claim every at, sample in seen {
+    sample.time == times[at]
+      and advanced(first, sample.time, cutoffs) is some((straight, none))
+      and sample.counts == straight.counts
+  }
+
+  // A stop ends the run at once, and nothing else is called a stop.
+  claim seen.size <= stop_at + 1
+  claim if succeeds { (result.ending is :stopped) == (seen.size == stop_at + 1) }
+
+  // No moment is left out unless the ending says so, and a refused run never calls back.
+  claim if succeeds and result.ending is :finished | :died_out { seen.size == times.size }
+  claim if succeeds and result.ending is :ran_away(why) {
+    seen.size < times.size and first.runs_away(times[seen.size], result.events, why, cutoffs)
+  }
+
+  claim if fails { seen.is_empty() }
+
+  // If the callback returns, so does the run.
+  claim terminates
+
+  model.simulate(seed, times, cutoffs, (time, counts) => {
+    seen.push(Sample { time, counts })
+    if seen.size > stop_at { :stop } else { :proceed }
+  })
+}
