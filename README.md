@@ -100,7 +100,8 @@ second, and a table of a million reactions at about half a million.
 - A table is refused exactly if it has a negative or non-finite rate or an unknown species. A run is
   refused exactly if a time is negative, non-finite or out of order, or a count starts above
   `max_count`. The refusal points to a real fault, and comes before any callback.
-- No index or molecule count goes out of range during a run. Running out of memory isn't covered.
+- No table or run causes a panic, so no index or count goes out of range. Running out of memory isn't
+  covered.
 
 ## What's only tested
 
@@ -118,9 +119,6 @@ The proofs take these as they are:
 - **The gene switch.** Cells of 10 and 20 copies flip as often as its master equation says, which is
   solved with no random numbers. Larger cells are only held to the table above, which is a record of
   what the program printed.
-
-One thing is only checked at run time: that tallying a reaction's molecules doesn't overflow, which
-would take a list far larger than memory.
 
 ## Where things are
 

@@ -4,7 +4,7 @@ pub module
 
 part callback
 
-must only panic explicitly
+must not panic
 
 import ./engine/network { Network }
 import ./engine/rule
