@@ -108,8 +108,9 @@ second, and a table of a million reactions at about half a million.
 The proofs take these as they are:
 
 - **Totaling the weights, and looking one up.** They never lead to a reaction that can't fire, which
-  is proved. That each gets its fair share is tested, in trees of up to 70,000 weights.
-- **The clock.** That it adds up the waits accurately, never runs backward and is never NaN.
+  is proved. That each gets its fair share is tested, in trees of up to a million weights.
+- **The clock.** That it adds up the waits accurately, never runs backward and is never NaN, and that
+  it rounds up, so that a moment has no event that's later by less than a float can show.
 - **A propensity's accuracy** with more reactants or a more extreme rate. It's compared with exact
   arithmetic for up to nine reactants and 2^56 molecules.
 - **That all this gives the right odds,** which also depends on the random generator and on `ln`.

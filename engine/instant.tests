@@ -37,6 +37,12 @@ test "an endless wait never comes" {
   expect Instant.start().plus(F64.infinity()).time == F64.infinity()
 }
 
+test "an instant just past the largest float never comes" {
+  last = Instant.start().plus(F64.max_value())
+  expect last.time == F64.max_value()
+  expect last.plus(each(5e-324, 1e291, F64.max_value())).time == F64.infinity()
+}
+
 test "the time is the first float that isn't before the exact sum" (waits: List<(u32, u8)>) {
   // Floats are more than 1 apart from 2^53 on, so a long list passes that point.
   var exact = each(0, (1 << 53) - (1 << 32), 1 << 53, 1 << 61)

@@ -39,6 +39,16 @@ test "each index gets its own points in a tree of any size" {
   expect tree.total() == start
 }
 
+test "each index gets its own points in a very deep tree, and at any scale" {
+  unit = (1.0).ldexp(each(-1074, 0, 1010))
+  indexes = [0, 1, 2, 3, 524_287, 524_288, 1_048_576, 1_048_577]
+  var tree = SumTree(1_048_578)
+  for index in indexes { tree.set(index, 2.0 * unit) }
+
+  expect tree.total() == 16.0 * unit
+  for point in 0..16 { expect tree.find(F64(point) * unit) == indexes[point / 2] }
+}
+
 test "a rare weight is found beside a common one, on either side" {
   rare = (1.0).ldexp(-52)
   expect tree_of([rare, 1.0]).find(each(0.0, rare.nextafter(0.0))) == 0
