@@ -118,8 +118,8 @@ The proofs take these as they are:
   many, and simple models with their known distributions.
 - **Everything on the Rust side,** including the generated crate that calls your closure.
 - **The gene switch.** Cells of 10 and 20 copies flip as often as its master equation says, which is
-  solved with no random numbers. Larger cells are only held to the table above, which is a record of
-  what the program printed.
+  solved with no random numbers. So do cells of 40 and 80, in slow/larger_cells.sh. Cells of 160 are
+  only held to the table above, which is a record of what the program printed.
 
 ## Where things are
 
@@ -132,3 +132,4 @@ The proofs take these as they are:
 | tests/ | Simple models against their known answers |
 | hosts/rust/ | The gene switch, its plots, and tests of the built library |
 | test/hosts.sh | Builds the crate, runs the Rust tests and both examples, and checks them against this page |
+| slow/larger_cells.sh | Checks of the gene switch that take minutes, and are run by hand |

@@ -152,3 +152,15 @@ fn cells_of_10_copies_flip_as_often_as_they_should() {
 fn cells_of_20_copies_flip_as_often_as_they_should() {
     assert_agrees(20, 2000);
 }
+
+#[test]
+#[ignore = "slow/larger_cells.sh runs it"]
+fn cells_of_40_copies_flip_as_often_as_they_should() {
+    assert_agrees(40, 4000);
+}
+
+#[test]
+#[ignore = "slow/larger_cells.sh runs it"]
+fn cells_of_80_copies_flip_as_often_as_they_should() {
+    assert_agrees(80, 4000);
+}
