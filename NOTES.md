@@ -4,6 +4,12 @@
 - **What does the rate of a pairing mean?** SPEC.md doesn't say. Here a rate is for each distinct
   set of molecules, as in Gillespie's papers, so `A + A` at rate c fires at c n (n - 1) / 2. Some
   tools leave out the half, and a rate that's taken from one of those has to be doubled.
+- **Should the experiment's table show how sure each mean wait is?** It prints the bare estimate. For
+  160 copies that's 24966, from 4 flips, where the master equation gives about 32,600. It could print
+  an interval, or watch more cells.
+- **Will any table have thousands of reactions that use up one species, or a reaction with hundreds of
+  different reactants?** The results would be right but slow, as README.md says. The first would call
+  for another simulation method, and the second for working out each propensity once for each event.
 
 ## Rules that must always hold
 1. A reaction never fires without the molecules it needs. A lone molecule can't pair with itself.

@@ -22,6 +22,9 @@ cells and the share that have flipped, and prints:
         80                  81                  1143
        160                   4                 24966
 
+A mean wait is only as good as the number of flips behind it. From n flips, expect it to be off by
+about 1 part in the square root of n, so the last one gives little more than the order of magnitude.
+
 ## Call it
 
 Add `stet_kinetics = { path = "dist/rust" }` to your dependencies. To build the crate for shipping,
@@ -71,8 +74,13 @@ DiedOut, last event at 5.41
 | `RanAway(why)` | The next event would have passed your `max_count` or `max_events`, or the rates overflowed a float. Moments that weren't reached weren't reported. |
 
 The callback only runs at your moments, so it's the cutoffs that end a system that explodes between
-two of them. Counts and cutoffs can be up to 2^56. A small model runs at about ten million events a
-second, and a table of a million reactions at about half a million.
+two of them. Counts and cutoffs can be up to 2^56.
+
+A small model runs at ten million events a second or more. For each species that an event changes,
+it works out again every reaction that needs that species. So a table of a million reactions runs at
+about half a million events a second if each species is needed by a few, but at only about 20 if they
+all use up the same one. A reaction with k different reactants takes some k^2 steps, which is about
+10 microseconds for 100 of them.
 
 ## What's proved
 
