@@ -1,15 +1,7 @@
 # Notes
 
 ## Open questions
-- **What does the rate of a pairing mean?** SPEC.md doesn't say. Here a rate is for each distinct
-  set of molecules, as in Gillespie's papers, so `A + A` at rate c fires at c n (n - 1) / 2. Some
-  tools leave out the half, and a rate that's taken from one of those has to be doubled.
-- **Should the experiment's table show how sure each mean wait is?** It prints the bare estimate. For
-  160 copies that's 24966, from 4 flips, where the master equation gives about 32,600. It could print
-  an interval, or watch more cells.
-- **Will any table have thousands of reactions that use up one species, or a reaction with hundreds of
-  different reactants?** The results would be right but slow, as README.md says. The first would call
-  for another simulation method, and the second for working out each propensity once for each event.
+None.
 
 ## Rules that must always hold
 1. A reaction never fires without the molecules it needs. A lone molecule can't pair with itself.
@@ -20,6 +12,11 @@
 5. I'm called back at each moment that I asked about, in order, and never after I've said to stop.
 6. If my system dies out or grows without limit, I'm told so. The run doesn't hang, crash or make
    up counts.
+7. Every change of a watch is reported once, at the event that caused it, until the run ends, and
+   none is made up.
+8. Watching never alters a seed's history, and a watch's changes don't depend on how often I sample,
+   or on the other watches.
+9. The outcome's flips and times are those of that same history.
 
 ## Other rules
 - An event at exactly a sampled moment is included in that sample, and one that's any later isn't.
@@ -27,9 +24,15 @@
 - A moment that's listed twice is reported twice. With no moments, no event fires.
 - A rate of 0 is allowed, and switches its reaction off.
 - A reaction that changes nothing still counts as an event, and keeps a system from dying out.
-- If the callback says to stop, the ending is `Stopped`, even at the last moment or in a dead system.
+- If either callback says to stop, the ending is `Stopped`, even at the last moment or in a dead system.
 - A count may equal `max_count`, and a run may use exactly `max_events`.
 - A seed's history belongs to the table as written. Reordering the reactions gives another history,
   with the same odds.
-- In the example, a cell has flipped once a sample shows protein B ahead of A by three quarters of
-  the usual level. Cells are sampled ten times in a protein's lifetime.
+- A watch's time on a side runs between the rounded-up times that its changes are reported with. So
+  two changes may have the same time, and both count, with no time spent between them.
+- The limit on a watch's weights takes each term as it's written, even if two of them cancel. With a
+  `max_count` of 0, any weights are allowed.
+- In the example, a cell's watch reads protein B minus protein A, and its levels are minus and plus
+  three quarters of the usual level, rounded away from 0. A cell starts low, has flipped from the event
+  that first takes it high, and runs for all 200 lifetimes.
+- The plots of single cells are sampled ten times in a protein's lifetime.
