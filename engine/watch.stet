@@ -1,0 +1,53 @@
+// One watch: what it reads, which side that puts it on, and how long it has spent on each.
+
+import ./rule { Species }
+
+pub data Term { species: Species, weight: Int }
+
+// A watch reads the sum of its terms' weights times their counts. It's low once that's at or below
+// `low`, and high once it's at or above `high`. In between, it keeps its side.
+pub data Watch { terms: List<Term>, low: Int, high: Int }
+
+// A watch that starts between its levels is undecided until it reaches one.
+pub type Side = low | high | undecided
+
+// Returns true if the sizes of the weights, added up and multiplied by `max_count`, are at most
+// 2^62.
+pub fn Watch.fits(self, max_count: Size) -> Bool {
+  var total: i128 = 0
+  for term in @terms { total += i128(term.weight).abs() }
+
+  // The product could overflow even an i128.
+  max_count == 0 or total <= (1 << 62) / max_count
+}
+
+pub fn Watch.reading(self, counts: [Size]) -> Int {
+  var reading = 0
+  for term in @terms { reading += term.weight * counts[term.species] }
+  reading
+}
+
+pub fn Watch.next_side(self, side: Side, reading: Int) -> Side {
+  if reading <= @low { :low } else if reading >= @high { :high } else { side }
+}
+
+// What a watch has seen. Only changes from low to high and from high to low are flips.
+pub data Tally { side: Side, flips: Size, time_low: F64, time_high: F64, time_undecided: F64 }
+
+pub fn Tally.new(side: Side) -> Tally {
+  Tally { side, flips: 0, time_low: 0.0, time_high: 0.0, time_undecided: 0.0 }
+}
+
+// Adds to the time spent on the side that the watch is on.
+pub fn Tally.stay(edit self, duration: F64) {
+  match @side {
+    :low => @time_low += duration
+    :high => @time_high += duration
+    :undecided => @time_undecided += duration
+  }
+}
+
+pub fn Tally.enter(edit self, side: Side) {
+  if (@side, side) is (:low, :high) | (:high, :low) { @flips += 1 }
+  @side = side
+}
