@@ -24,7 +24,7 @@ None.
 - A moment that's listed twice is reported twice. With no moments, no event fires.
 - A rate of 0 is allowed, and switches its reaction off.
 - A reaction that changes nothing still counts as an event, and keeps a system from dying out.
-- If either callback says to stop, the ending is `Stopped`, even at the last moment or in a dead system.
+- If the callback says to stop, the ending is `Stopped`, even at the last moment or in a dead system.
 - A count may equal `max_count`, and a run may use exactly `max_events`.
 - A seed's history belongs to the table as written. Reordering the reactions gives another history,
   with the same odds.

@@ -7,7 +7,7 @@ data Sample { time: F64, counts: List<Size> }
 // The claims of `simulate` are about `report`, and wouldn't notice a call that went round it or an
 // answer that it dropped. These are about a real callback. It notes what it's given and stops the
 // run at its call number `stop_at`, which is all that any callback can do to a run.
-fn watch(
+fn record_samples(
   model: Model,
   seed: u64,
   times: [F64],

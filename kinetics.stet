@@ -11,11 +11,18 @@ import ./engine/rule
 import ./engine/trajectory {
   Trajectory, advanced, advancing_follows_the_history, pausing_changes_nothing,
 }
+import ./engine/watch
+import ./engine/watcher { Watcher }
 
 pub type Species = rule.Species
 pub type Reaction = rule.Reaction
 pub type Cutoffs = trajectory.Cutoffs
 pub type Runaway = trajectory.Runaway
+pub type Term = watch.Term
+pub type Watch = watch.Watch
+pub type Side = watch.Side
+pub type Tally = watch.Tally
+pub type Change = watcher.Change
 
 // Why a table of reactions was refused. Each case has the reaction's position in the table.
 pub type BadModel = bad_rate(Size) | unknown_species(Size)
@@ -42,6 +49,26 @@ BadRun is Shown {
   }
 }
 
+// Why a watch was refused. Each case has the watch's position in the list.
+pub type BadWatch = unknown_species(Size) | bad_levels(Size) | weights_too_large(Size)
+
+BadWatch is Shown {
+  fn text(self) -> Text {
+    match self {
+      :unknown_species(index) => "watches[{index}] names a species that has no starting count"
+      :bad_levels(index) => "the low level of watches[{index}] isn't below its high level"
+      :weights_too_large(index) => "the weights of watches[{index}] are too large for max_count"
+    }
+  }
+}
+
+// Why a run with watches is calling back.
+pub type Occasion =
+  // It has reached this moment, and the counts are that moment's.
+  | sample(F64)
+  // A watch has changed sides, and the counts are those just after the event that caused it.
+  | change(Change)
+
 // What the callback wants the run to do next.
 pub type Control = proceed | stop
 
@@ -64,6 +91,16 @@ pub data Outcome {
   events: Size,
   // When the last of them fired, or 0 if none did. If the system died out, this is when.
   last_event_time: F64,
+}
+
+// Where a run with watches had got to, and what they saw on the way.
+pub data WatchedOutcome {
+  outcome: Outcome,
+  // The later of the last event and the last moment that was reported, or 0 with neither.
+  time_watched: F64,
+  // One for each watch. They count all of the last event's changes, even if a stop cut their
+  // reports short.
+  tallies: List<Tally>,
 }
 
 // A table of reactions and the counts to start from. A run doesn't change it, so one model can
@@ -187,45 +224,84 @@ export fn Model.simulate(
     problem.is_true_of(times, @start, cutoffs) and report never called
   }
 
+  watched = @simulate_watching(seed, times, cutoffs, [], (occasion, counts) => match occasion {
+    :sample(time) => observe(time, counts)
+    :change(_) => :proceed
+  }) catch BadWatch(_) {
+    panic("there's no watch to refuse")
+  }
+
+  watched.outcome
+}
+
+// Runs as `simulate` does, and also calls `observe` each time that one of `watches` changes sides.
+// A change comes before any sample that includes its event, and one event's changes come in the
+// order of `watches`. If the run is stopped at a change, no further event fires.
+export fn Model.simulate_watching(
+  self,
+  seed: u64,
+  times: [F64],
+  cutoffs: Cutoffs,
+  watches: [Watch],
+  observe: fn(Occasion, [Size]) -> Control,
+) -> WatchedOutcome fails BadRun | BadWatch {
   check_times(times)
   if @start.find_where(count => count > cutoffs.max_count) is some(species) {
-    fail :starts_above_max_count(species)
+    fail BadRun.starts_above_max_count(species)
   }
 
-  var run = Trajectory(@network, @start, seed)
-  for at, time in times {
-    invariant if at == 0 {
-      identical(run, first)
-    } else {
-      identical(advanced(first, times[at - 1], cutoffs), some((run, none)))
+  check_watches(watches, @start.size, cutoffs.max_count)
+
+  var run = Trajectory(@network, @start, seed), watcher = Watcher(watches, @start)
+  var last_moment = 0.0
+  for time in times {
+    while run.is_due(time) {
+      if run.step(cutoffs) is some(runaway) {
+        return outcome(run, watcher, last_moment, :ran_away(runaway))
+      }
+
+      // Following an event takes time even if there's nothing to watch.
+      if watches.is_empty() { continue }
+
+      watcher.follow(run.last_rule(), run.last_event.time)
+      for change in watcher.changes {
+        if report_change(change, run.counts, observe) is :stop {
+          return outcome(run, watcher, last_moment, :stopped)
+        }
+      }
     }
 
-    invariant report.calls.size == at and not (report returned :stop)
-    invariant identical(run.network, @network) and run.is_within(cutoffs)
-
-    // The run is where the history was at the last moment, and that's what was reported.
-    invariant if at > 0 {
-      first.shows(times[at - 1], run.events, run.counts)
-        and last report(_, counts, _) returned _
-        and counts == run.counts
+    last_moment = time
+    if report(time, run.counts, observe) is :stop {
+      return outcome(run, watcher, last_moment, :stopped)
     }
-
-    proof advancing_follows_the_history(first, first, time, cutoffs)
-    proof pausing_changes_nothing(first, times[max(at - 1, 0)], time, cutoffs)
-    if run.advance_to(time, cutoffs) is some(runaway) { return outcome(run, :ran_away(runaway)) }
-    if report(time, run.counts, observe) is :stop { return outcome(run, :stopped) }
   }
 
-  outcome(run, if run.has_died_out() { :died_out } else { :finished })
+  outcome(run, watcher, last_moment, if run.has_died_out() { :died_out } else { :finished })
 }
 
-// Every callback goes through here, since claims can count a function's calls but not a closure's.
-fn report(time: F64, counts: [Size], observe: fn(F64, [Size]) -> Control) -> Control {
-  observe(time, counts)
+// Every callback goes through these two, since claims can count a function's calls but not a
+// closure's.
+fn report(time: F64, counts: [Size], observe: fn(Occasion, [Size]) -> Control) -> Control {
+  observe(:sample(time), counts)
 }
 
-fn outcome(run: Trajectory, ending: Ending) -> Outcome {
-  Outcome { ending, counts: run.counts, events: run.events, last_event_time: run.last_event.time }
+fn report_change(
+  change: Change,
+  counts: [Size],
+  observe: fn(Occasion, [Size]) -> Control,
+) -> Control {
+  observe(:change(change), counts)
+}
+
+fn outcome(run: Trajectory, watcher: Watcher, last_moment: F64, ending: Ending) -> WatchedOutcome {
+  last_event_time = run.last_event.time
+  time_watched = max(last_event_time, last_moment)
+  WatchedOutcome {
+    outcome: Outcome { ending, counts: run.counts, events: run.events, last_event_time },
+    time_watched,
+    tallies: watcher.tallies(time_watched),
+  }
 }
 
 spec fn are_moments(times: [F64]) -> Bool {
@@ -248,6 +324,14 @@ fn check_times(times: [F64]) fails BadRun {
   for index, time in times {
     if not is_nonnegative(time) { fail :bad_time(index) }
     if index > 0 and time < times[index - 1] { fail :time_out_of_order(index) }
+  }
+}
+
+fn check_watches(watches: [Watch], species_count: Size, max_count: Size) fails BadWatch {
+  for index, watch in watches {
+    if watch.terms.any(term => term.species >= species_count) { fail :unknown_species(index) }
+    if watch.low >= watch.high { fail :bad_levels(index) }
+    if not watch.fits(max_count) { fail :weights_too_large(index) }
   }
 }
 

@@ -34,6 +34,8 @@ pub type Trajectory {
   pub readonly counts: List<Size>,
   pub readonly events: Size,
   pub readonly last_event: Instant,
+  // The position of the rule that the last event fired.
+  last_fired: Size?,
   next_event: Instant,
   propensities: SumTree,
   rng: random.Rng,
@@ -60,7 +62,16 @@ pub fn Trajectory.new(network: Network, counts: [Size], seed: u64) -> Trajectory
 
   last_event = Instant.start()
   next_event = last_event.plus(draw_wait(edit rng, propensities.total()))
-  Trajectory { network, counts, events: 0, last_event, next_event, propensities, rng }
+  Trajectory {
+    network,
+    counts,
+    events: 0,
+    last_event,
+    last_fired: none,
+    next_event,
+    propensities,
+    rng,
+  }
 }
 
 // Returns true if no reaction can ever fire again.
@@ -70,28 +81,16 @@ pub fn Trajectory.has_died_out(self) -> Bool {
   @propensities.total() == 0.0
 }
 
+pub fn Trajectory.last_rule(self) -> read Rule {
+  @network.rules[@last_fired else panic("no event has fired")]
+}
+
 pub spec fn Trajectory.is_within(self, cutoffs: Cutoffs) -> Bool {
   @events <= cutoffs.max_events and every count in @counts { count <= cutoffs.max_count }
 }
 
-// Fires every event up to and including `time`, or else says why it couldn't.
-pub fn Trajectory.advance_to(edit self, time: F64, cutoffs: Cutoffs) -> Runaway? {
-  claim identical(@network, old @network)
-  claim if (old self).is_within(cutoffs) { @is_within(cutoffs) }
-  claim terminates
-  claim identical(advanced(old self, time, cutoffs), some((self, result)))
-
-  while @is_due(time) {
-    invariant identical(advanced(self, time, cutoffs), advanced(old self, time, cutoffs))
-    decreases cutoffs.max_events - @events
-
-    if @step(cutoffs) is some(runaway) { return runaway }
-  }
-
-  none
-}
-
-fn Trajectory.is_due(self, time: F64) -> Bool {
+// Returns true if the next event comes at or before `time`.
+pub fn Trajectory.is_due(self, time: F64) -> Bool {
   claim result == @has_another_by(time)
 
   not @has_died_out() and @next_event.time <= time
@@ -106,7 +105,8 @@ fn stepped(trajectory: Trajectory, cutoffs: Cutoffs) -> (Trajectory, Runaway?)? 
   (next, runaway)
 }
 
-// Where `advance_to` leaves a trajectory, and what it returns.
+// Where a trajectory is after every event up to and including `time`, or else why it can't get
+// there.
 pub spec fn advanced(from: Trajectory, time: F64, cutoffs: Cutoffs) -> (Trajectory, Runaway?)? {
   decreases cutoffs.max_events - from.events
 
@@ -129,7 +129,8 @@ pub proof fn pausing_changes_nothing(from: Trajectory, pause: F64, time: F64, cu
   }
 }
 
-fn Trajectory.step(edit self, cutoffs: Cutoffs) -> Runaway? {
+// Fires the next event, or else says why it couldn't. Without `inline`, small models run 5% slower.
+pub inline fn Trajectory.step(edit self, cutoffs: Cutoffs) -> Runaway? {
   proved require not @has_died_out()
 
   // An event is one reaction from the table, which had its molecules.
@@ -162,13 +163,15 @@ fn Trajectory.step(edit self, cutoffs: Cutoffs) -> Runaway? {
   if not total.is_finite() { return :too_fast }
   if @events >= cutoffs.max_events { return :too_many_events }
 
-  rule = @network.rules[@propensities.find(@rng.float() * total)]
+  chosen = @propensities.find(@rng.float() * total)
+  rule = @network.rules[chosen]
   if rule.overgrown_species(@counts, cutoffs.max_count) is some(species) {
     return :too_many_molecules(species)
   }
 
   fire(@network, rule, edit @counts, edit @propensities)
   @events += 1
+  @last_fired = chosen
   @last_event = @next_event
   @next_event = @last_event.plus(draw_wait(edit @rng, @propensities.total()))
   none

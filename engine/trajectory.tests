@@ -108,6 +108,14 @@ test "it's the textbook's event all through a long run" {
   expect_textbook_history([birth, pairing, decay], [0, 0], 3, 200_000)
 }
 
+fn Trajectory.advance_to(edit self, time: F64, cutoffs: Cutoffs) -> Runaway? {
+  while @is_due(time) {
+    if @step(cutoffs) is some(runaway) { return runaway }
+  }
+
+  none
+}
+
 test "an event counts from its own moment on" {
   network = Network([Reaction { reactants: [0], products: [], rate: 1.0 }], 1)
   var trajectory = Trajectory(network, [1], 7)
