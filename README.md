@@ -15,12 +15,12 @@ cells and the share that have flipped, and prints:
 
     500 cells of each size, watched for 200 protein lifetimes
 
-    copies  cells that flipped  mean wait for a flip
-        10                 482                    61
-        20                 448                    94
-        40                 277                   260
-        80                  81                  1143
-       160                   4                 24966
+    copies  cells that flipped  mean wait for a flip  all flips  percent of time high
+        10                 488                    55       1902                  41.2
+        20                 452                    91       1097                  38.5
+        40                 279                   257        400                  23.8
+        80                  81                  1142         91                   7.1
+       160                   4                 24966          4                   0.1
 
 A mean wait is only as good as the number of flips behind it. From n flips, expect it to be off by
 about 1 part in the square root of n, so the last one gives little more than the order of magnitude.

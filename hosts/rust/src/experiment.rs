@@ -1,27 +1,39 @@
 //! Watches many cells of one size, and counts the ones that flip.
 use crate::switch::{Error, Switch, DURATION};
 
+#[derive(Default)]
 pub struct Experiment {
     pub copies: usize,
     pub cells: usize,
     /// When each cell that flipped first did, earliest first.
     pub flips: Vec<f64>,
+    /// How many flips there were in all the cells, both ways.
+    pub all_flips: usize,
+    /// The time that all the cells together spent with B on.
+    pub time_high: f64,
 }
 
 impl Experiment {
     /// Each cell's seed is its number.
     pub fn run(copies: usize, cells: usize) -> Result<Experiment, Error> {
         let switch = Switch::new(copies)?;
-        let mut flips = Vec::new();
+        let mut experiment = Experiment { copies, cells, ..Experiment::default() };
         for seed in 0..cells as u64 {
-            flips.extend(switch.first_flip(seed)?);
+            let life = switch.life(seed)?;
+            experiment.flips.extend(life.first_flip);
+            experiment.all_flips += life.tally.flips;
+            experiment.time_high += life.tally.time_high;
         }
-        flips.sort_by(f64::total_cmp);
-        Ok(Experiment { copies, cells, flips })
+        experiment.flips.sort_by(f64::total_cmp);
+        Ok(experiment)
     }
 
-    /// The time watched for each flip. It counts the cells that never flipped, since leaving them
-    /// out would make a steady switch look hasty.
+    pub fn percent_high(&self) -> f64 {
+        100.0 * self.time_high / (self.cells as f64 * DURATION)
+    }
+
+    /// The time waited for each first flip. It counts the cells that never flipped, since leaving
+    /// them out would make a steady switch look hasty.
     pub fn mean_wait(&self) -> Option<f64> {
         let steady_cells = self.cells - self.flips.len();
         let watched = self.flips.iter().sum::<f64>() + steady_cells as f64 * DURATION;
@@ -41,7 +53,8 @@ mod tests {
 
     #[test]
     fn the_mean_wait_counts_cells_that_never_flipped() {
-        let experiment = |flips| Experiment { copies: 10, cells: 3, flips };
+        let experiment =
+            |flips| Experiment { copies: 10, cells: 3, flips, ..Experiment::default() };
         assert_eq!(experiment(vec![10.0, 30.0]).mean_wait(), Some((40.0 + DURATION) / 2.0));
         assert_eq!(experiment(vec![]).mean_wait(), None);
     }

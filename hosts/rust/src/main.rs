@@ -33,10 +33,16 @@ fn main() -> Result<(), Error> {
 
 fn print_table(experiments: &[Experiment]) {
     println!("{CELLS} cells of each size, watched for {DURATION} protein lifetimes\n");
-    println!("copies  cells that flipped  mean wait for a flip");
+    println!("copies  cells that flipped  mean wait for a flip  all flips  percent of time high");
     for experiment in experiments {
         let wait = experiment.mean_wait().map_or("none seen".into(), |wait| format!("{wait:.0}"));
-        println!("{:>6}  {:>18}  {wait:>20}", experiment.copies, experiment.flips.len());
+        println!(
+            "{:>6}  {:>18}  {wait:>20}  {:>9}  {:>20.1}",
+            experiment.copies,
+            experiment.flips.len(),
+            experiment.all_flips,
+            experiment.percent_high()
+        );
     }
 }
 
@@ -90,7 +96,12 @@ mod tests {
 
     #[test]
     fn the_plot_of_flips_is_a_percentage_of_all_the_cells() {
-        let chart = flips_chart(&[Experiment { copies: 10, cells: 4, flips: vec![3.0, 8.0] }]);
+        let chart = flips_chart(&[Experiment {
+            copies: 10,
+            cells: 4,
+            flips: vec![3.0, 8.0],
+            ..Experiment::default()
+        }]);
         assert_eq!(chart.lines[0].label, "10 copies");
         assert_eq!(chart.lines[0].points, [(0.0, 0.0), (3.0, 25.0), (8.0, 50.0), (DURATION, 50.0)]);
     }

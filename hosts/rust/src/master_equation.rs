@@ -62,7 +62,7 @@ fn moves(cell: Cell, copies: f64) -> Vec<(Cell, f64)> {
     moves
 }
 
-/// For each sample, the chance that no flip has been seen up to and including it.
+/// For each sample, the chance that a cell hasn't flipped at any time up to it.
 fn chances_of_no_flip(copies: usize) -> Vec<f64> {
     let level = copies as f64;
     // A count is about Poisson, so it's all but never five deviations above its mean.
@@ -72,8 +72,11 @@ fn chances_of_no_flip(copies: usize) -> Vec<f64> {
     for (from, cell) in states.all().enumerate() {
         for (next, rate) in moves(cell, level) {
             let Some(to) = states.number(next) else { continue };
-            flows.push((from, to, rate));
             leaving[from] += rate;
+            // A cell drops out at the very move that flips it.
+            if (next.proteins[1] as f64 - next.proteins[0] as f64) < 0.75 * level {
+                flows.push((from, to, rate));
+            }
         }
     }
 
@@ -94,11 +97,6 @@ fn chances_of_no_flip(copies: usize) -> Vec<f64> {
                 next[to] += chances[from] * rate * step;
             }
             chances = next;
-        }
-        for (chance, cell) in chances.iter_mut().zip(states.all()) {
-            if cell.proteins[1] as f64 - cell.proteins[0] as f64 >= 0.75 * level {
-                *chance = 0.0;
-            }
         }
         no_flip.push(chances.iter().sum());
     }
@@ -134,7 +132,8 @@ fn assert_agrees(copies: usize, cells: usize) {
         );
     }
 
-    let watched = no_flip[..SAMPLES].iter().sum::<f64>() / SAMPLES_PER_LIFETIME as f64;
+    let between_samples = no_flip.windows(2).map(|pair| (pair[0] + pair[1]) / 2.0);
+    let watched = between_samples.sum::<f64>() / SAMPLES_PER_LIFETIME as f64;
     let chance = 1.0 - no_flip[SAMPLES];
     let (wait, expected) = (experiment.mean_wait().unwrap(), watched / chance);
     assert!(

@@ -1,6 +1,6 @@
 //! A made-up gene switch. Two genes each make a protein, and two molecules of either protein can
 //! sit on the other's gene and silence it. Time is in protein lifetimes.
-use stet_kinetics::{Control, Cutoffs, Ending, Model, Reaction};
+use stet_kinetics::{Control, Cutoffs, Ending, Model, Occasion, Reaction, Tally, Term, Watch};
 
 pub type Error = Box<dyn std::error::Error + Send + Sync>;
 
@@ -29,9 +29,15 @@ pub struct Sample {
     pub b: usize,
 }
 
+/// What one cell's switch did in its whole life.
+pub struct Life {
+    pub first_flip: Option<f64>,
+    pub tally: Tally,
+}
+
 pub struct Switch {
     model: Model,
-    copies: usize,
+    watch: Watch,
     times: Vec<f64>,
 }
 
@@ -62,45 +68,52 @@ impl Switch {
         counts[SILENT_GENE_B] = 1;
 
         let times = (0..=SAMPLES).map(|i| DURATION * f64::from(i) / f64::from(SAMPLES)).collect();
-        Ok(Switch { model: Model::new(&reactions.concat(), &counts)?, copies, times })
+        Ok(Switch {
+            model: Model::new(&reactions.concat(), &counts)?,
+            watch: lead_of_b(copies),
+            times,
+        })
     }
 
-    /// Everything that one cell does.
+    /// One cell's proteins, at even moments through its life.
     pub fn history(&self, seed: u64) -> Result<Vec<Sample>, Error> {
         let mut samples = Vec::new();
-        self.watch(seed, |sample| {
-            samples.push(sample);
-            Control::Proceed
+        let outcome = self.model.simulate(seed, &self.times, &CUTOFFS, |time, counts| {
+            samples.push(Sample { time, a: counts[PROTEIN_A], b: counts[PROTEIN_B] });
+            Ok(Control::Proceed)
         })?;
+        check_ending(seed, outcome.ending)?;
         Ok(samples)
     }
 
-    /// When a cell is first seen to have flipped, if it ever is. The run stops there.
-    pub fn first_flip(&self, seed: u64) -> Result<Option<f64>, Error> {
-        let mut flip = None;
-        self.watch(seed, |sample| {
-            if !self.has_flipped(sample) {
-                return Control::Proceed;
-            }
-            flip = Some(sample.time);
-            Control::Stop
-        })?;
-        Ok(flip)
+    pub fn life(&self, seed: u64) -> Result<Life, Error> {
+        let mut first_flip = None;
+        let watches = std::slice::from_ref(&self.watch);
+        let mut ended =
+            self.model.simulate_watching(seed, &[DURATION], &CUTOFFS, watches, |occasion, _| {
+                // A cell starts low, so every change is a flip.
+                if let Occasion::Change(change) = occasion {
+                    first_flip.get_or_insert(change.time);
+                }
+                Ok(Control::Proceed)
+            })?;
+        check_ending(seed, ended.outcome.ending)?;
+        Ok(Life { first_flip, tally: ended.tallies.remove(0) })
     }
+}
 
-    /// B has to lead by three quarters of its usual level, so that a wobble isn't taken for a flip.
-    fn has_flipped(&self, sample: Sample) -> bool {
-        4 * sample.b >= 4 * sample.a + 3 * self.copies
-    }
+/// A protein has to lead by three quarters of its usual level, so that a wobble isn't taken for a flip.
+fn lead_of_b(copies: usize) -> Watch {
+    let level = (3 * copies).div_ceil(4) as i64;
+    let terms =
+        vec![Term { species: PROTEIN_B, weight: 1 }, Term { species: PROTEIN_A, weight: -1 }];
+    Watch { terms, low: -level, high: level }
+}
 
-    fn watch(&self, seed: u64, mut observe: impl FnMut(Sample) -> Control) -> Result<(), Error> {
-        let outcome = self.model.simulate(seed, &self.times, &CUTOFFS, |time, counts| {
-            Ok(observe(Sample { time, a: counts[PROTEIN_A], b: counts[PROTEIN_B] }))
-        })?;
-        match outcome.ending {
-            Ending::RanAway(why) => Err(format!("cell {seed} ran away: {why:?}").into()),
-            Ending::Finished | Ending::DiedOut | Ending::Stopped => Ok(()),
-        }
+fn check_ending(seed: u64, ending: Ending) -> Result<(), Error> {
+    match ending {
+        Ending::RanAway(why) => Err(format!("cell {seed} ran away: {why:?}").into()),
+        Ending::Finished | Ending::DiedOut | Ending::Stopped => Ok(()),
     }
 }
 
@@ -113,14 +126,20 @@ mod tests {
     use super::*;
 
     #[test]
-    fn stopping_at_a_flip_finds_the_one_in_the_whole_history() {
+    fn the_first_flip_is_the_first_moment_at_which_b_has_its_lead() {
         let switch = Switch::new(10).unwrap();
         let mut flips = 0;
         for seed in 0..10 {
-            let history = switch.history(seed).unwrap();
-            let flip = history.into_iter().find(|&sample| switch.has_flipped(sample));
-            flips += usize::from(flip.is_some());
-            assert_eq!(switch.first_flip(seed).unwrap(), flip.map(|sample| sample.time));
+            let first_flip = switch.life(seed).unwrap().first_flip;
+            let mut times = switch.times.clone();
+            if let Some(time) = first_flip {
+                flips += 1;
+                times.extend([f64::from_bits(time.to_bits() - 1), time]);
+                times.sort_by(f64::total_cmp);
+            }
+            let history = Switch { times, ..Switch::new(10).unwrap() }.history(seed).unwrap();
+            let seen = history.into_iter().find(|sample| sample.b >= sample.a + 8);
+            assert_eq!(first_flip, seen.map(|sample| sample.time));
         }
         assert!(flips > 0);
     }
@@ -137,14 +156,16 @@ mod tests {
         let explosion = reaction(&[PROTEIN_A], &[PROTEIN_A, PROTEIN_A], 1.0);
         let model = Model::new(&[explosion], &[1, 0]).unwrap();
         let switch = Switch { model, ..Switch::new(10).unwrap() };
-        let error = switch.first_flip(3).unwrap_err();
-        assert_eq!(error.to_string(), "cell 3 ran away: TooManyMolecules(0)");
+        for error in [switch.life(3).err(), switch.history(3).err()] {
+            assert_eq!(error.unwrap().to_string(), "cell 3 ran away: TooManyMolecules(0)");
+        }
     }
 
     #[test]
     fn a_small_lead_is_not_a_flip() {
-        let switch = Switch::new(20).unwrap();
-        assert!(!switch.has_flipped(Sample { time: 1.0, a: 2, b: 16 }));
-        assert!(switch.has_flipped(Sample { time: 1.0, a: 2, b: 17 }));
+        for (copies, level) in [(20, 15), (10, 8), (3, 3)] {
+            let watch = Switch::new(copies).unwrap().watch;
+            assert_eq!((watch.low, watch.high), (-level, level));
+        }
     }
 }
