@@ -43,7 +43,65 @@ fn record_samples(
   claim terminates
 
   model.simulate(seed, times, cutoffs, (time, counts) => {
+    invariant every at, sample in seen {
+      at < times.size
+        and sample.time == times[at]
+        and advanced(first, sample.time, cutoffs) is some((straight, none))
+        and sample.counts == straight.counts
+    }
+
     seen.push(Sample { time, counts })
+    if seen.size > stop_at { :stop } else { :proceed }
+  })
+}
+
+// A callback of a run with watches gets just what `report` and `report_change` are given, which is
+// what the claims of `simulate_watching` are about, and its answer is passed on.
+fn pass_on(
+  occasion: Occasion,
+  counts: [Size],
+  answer: Control,
+  edit seen: List<(Occasion, List<Size>)>,
+) -> Control {
+  require seen.is_empty()
+  claim result == answer
+  claim seen.size == 1 and identical(seen[0].0, occasion) and seen[0].1 == counts
+
+  match occasion {
+    :sample(time) => report(time, counts, (given, with_counts) => {
+      seen.push((given, copy with_counts))
+      answer
+    })
+    :change(change) => report_change(change, counts, (given, with_counts) => {
+      seen.push((given, copy with_counts))
+      answer
+    })
+  }
+}
+
+// A stop at a call of either kind ends the run at once, and if the callback returns, so does the
+// run.
+fn count_calls(
+  model: Model,
+  seed: u64,
+  times: [F64],
+  cutoffs: Cutoffs,
+  watches: [Watch],
+  stop_at: Size,
+  edit seen: List<Occasion>,
+) -> WatchedOutcome fails BadRun | BadWatch {
+  require seen.is_empty()
+  claim seen.size <= stop_at + 1
+  claim if succeeds {
+    (result.outcome.ending is :stopped) == (seen.size == stop_at + 1)
+  }
+
+  claim terminates
+
+  model.simulate_watching(seed, times, cutoffs, watches, (occasion, _) => {
+    invariant seen.size <= stop_at
+
+    seen.push(occasion)
     if seen.size > stop_at { :stop } else { :proceed }
   })
 }

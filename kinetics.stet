@@ -9,10 +9,13 @@ must not panic
 import ./engine/network { Network }
 import ./engine/rule
 import ./engine/trajectory {
-  Trajectory, advanced, advancing_follows_the_history, pausing_changes_nothing,
+  Trajectory, advanced, pausing_changes_nothing, stepping_follows_the_history,
 }
 import ./engine/watch
-import ./engine/watcher { Watcher }
+import ./engine/watcher {
+  Watcher, changes_by, is_change, is_tally, watcher_is_ready, watcher_keeps_up,
+  watcher_starts_right,
+}
 
 pub type Species = rule.Species
 pub type Reaction = rule.Reaction
@@ -245,6 +248,137 @@ export fn Model.simulate_watching(
   watches: [Watch],
   observe: fn(Occasion, [Size]) -> Control,
 ) -> WatchedOutcome fails BadRun | BadWatch {
+  spec first = Trajectory(@network, @start, seed)
+
+  // A moment shows the seed's one history, with every event up to that moment and none after it.
+  claim before report(time, counts, _) {
+    any events in 0..=cutoffs.max_events { first.shows(time, events, counts) }
+  }
+
+  // Nothing happens in no time. Time 0 has the starting counts, and no run is given up before it.
+  claim before report(time, counts, _) { time > 0.0 or counts == @start }
+  claim if succeeds and result.outcome.ending is :ran_away(_) {
+    report.calls.size < times.size and times[report.calls.size] > 0.0
+  }
+
+  // The outcome is a point in that same history.
+  claim if succeeds {
+    first.after(result.outcome.events) is some(end)
+      and result.outcome.counts == end.counts
+      and identical(result.outcome.last_event_time, end.last_event.time)
+  }
+
+  // That's the last moment that was reported, unless the run was given up or stopped before the
+  // next.
+  claim if succeeds {
+    reported = report.calls.size
+    if result.outcome.ending is :ran_away(why) {
+      reported < times.size
+        and first.runs_away(times[reported], result.outcome.events, why, cutoffs)
+    } else if report_change returned :stop {
+      reported < times.size and first.has_events_by(result.outcome.events, times[reported])
+    } else if reported == 0 {
+      result.outcome.events == 0
+    } else {
+      first.shows(times[reported - 1], result.outcome.events, result.outcome.counts)
+        and last report(_, counts, _) returned _
+        and counts == result.outcome.counts
+    }
+  }
+
+  // The counts at a moment are those of a run that went straight there, whatever else was sampled.
+  claim before report(time, counts, _) {
+    advanced(first, time, cutoffs) is some((straight, none)) and counts == straight.counts
+  }
+
+  // The callback gets the moments in order, and isn't called again once it has said to stop.
+  claim before report(time, _, _) {
+    report.calls.size < times.size and time == times[report.calls.size] and not was_stopped()
+  }
+
+  claim if succeeds { (result.outcome.ending is :stopped) == was_stopped() }
+  claim if succeeds and result.outcome.ending is :finished | :died_out {
+    report.calls.size == times.size
+      and (result.outcome.ending is :died_out) == @network.is_dead(result.outcome.counts)
+  }
+
+  claim if succeeds {
+    result.outcome.events <= cutoffs.max_events
+      and result.outcome.counts.all(count => count <= cutoffs.max_count)
+  }
+
+  // A species is only blamed if a reaction that can fire would take it above `max_count`.
+  claim if succeeds and result.outcome.ending is :ran_away(:too_many_molecules(species)) {
+    any rule in @network.rules {
+      rule.reaction.can_fire(result.outcome.counts)
+        and rule.reaction.overgrows(species, result.outcome.counts, cutoffs.max_count)
+    }
+  }
+
+  claim if succeeds and result.outcome.ending is :ran_away(:too_many_events) {
+    result.outcome.events == cutoffs.max_events and not @network.is_dead(result.outcome.counts)
+  }
+
+  // The nth change that's reported is the history's nth, with its event's time and counts. So none
+  // is made up, repeated, skipped or out of order.
+  claim before report_change(change, counts, _) {
+    is_nth_change(change, counts, report_change.calls.size, first, watches)
+  }
+
+  claim before report_change(change, _, _) {
+    report.calls.size < times.size and change.time <= times[report.calls.size] and not was_stopped()
+  }
+
+  // A sample comes after the changes of all the events that it includes, and before any other.
+  claim before report(time, counts, _) {
+    any events in 0..=cutoffs.max_events {
+      first.shows(time, events, counts)
+        and report_change.calls.size == changes_by(first, watches, events)
+    }
+  }
+
+  // Every change is reported, unless the run is stopped at one. Then that one's event is the last.
+  claim if succeeds {
+    all_changes = changes_by(first, watches, result.outcome.events)
+    if report_change returned :stop {
+      changes_by(first, watches, result.outcome.events - 1)
+        < report_change.calls.size
+        <= all_changes
+    } else {
+      report_change.calls.size == all_changes
+    }
+  }
+
+  claim if watches.is_empty() { report_change never called }
+
+  // The sides, flips and times are the history's, up to the end of the time watched.
+  claim if succeeds {
+    result.tallies.size == watches.size and every position, tally in result.tallies {
+      is_tally(tally, first, watches[position], result.outcome.events, result.time_watched)
+    }
+  }
+
+  claim if succeeds {
+    reported = report.calls.size
+    reported <= times.size
+      and identical(
+        result.time_watched,
+        max(result.outcome.last_event_time, if reported == 0 { 0.0 } else { times[reported - 1] }),
+      )
+  }
+
+  // The run's own faults are looked for first. A refusal comes before any callback.
+  spec is_bad_run = not are_moments(times) or @start.any(count => count > cutoffs.max_count)
+  claim succeeds
+    == (not is_bad_run
+      and every watch in watches { watch.is_valid(@start.size, cutoffs.max_count) })
+  claim if fails BadRun(problem) { is_bad_run and problem.is_true_of(times, @start, cutoffs) }
+  claim if fails BadWatch(problem) {
+    not is_bad_run and problem.is_first_in(watches, @start.size, cutoffs.max_count)
+  }
+
+  claim if fails { report never called and report_change never called }
+
   check_times(times)
   if @start.find_where(count => count > cutoffs.max_count) is some(species) {
     fail BadRun.starts_above_max_count(species)
@@ -252,10 +386,41 @@ export fn Model.simulate_watching(
 
   check_watches(watches, @start.size, cutoffs.max_count)
 
-  var run = Trajectory(@network, @start, seed), watcher = Watcher(watches, @start)
+  var run = Trajectory(@network, @start, seed)
+  var watcher = Watcher(watches, @start, cutoffs.max_count)
   var last_moment = 0.0
-  for time in times {
+  proof watcher_starts_right(watcher, first)
+  for at, time in times {
+    invariant if at == 0 {
+      identical(run, first)
+    } else {
+      identical(advanced(first, times[at - 1], cutoffs), some((run, none)))
+    }
+
+    invariant report.calls.size == at and not was_stopped()
+    invariant identical(run.network, @network) and run.is_within(cutoffs)
+    invariant identical(first.after(run.events), some(run))
+    invariant identical(last_moment, if at == 0 { 0.0 } else { times[at - 1] })
+    invariant is_up_to_date(watcher, watches, cutoffs, first, run.events)
+    invariant report_change.calls.size == changes_by(first, watches, run.events)
+
+    // The run is where the history was at the last moment, and that's what was reported.
+    invariant if at > 0 {
+      first.shows(times[at - 1], run.events, run.counts)
+        and last report(_, counts, _) returned _
+        and counts == run.counts
+    }
+
+    proof pausing_changes_nothing(first, times[max(at - 1, 0)], time, cutoffs)
     while run.is_due(time) {
+      invariant first.passes(run, time, cutoffs) and identical(run.network, @network)
+      invariant time > 0.0 or identical(run, first)
+      invariant is_up_to_date(watcher, watches, cutoffs, first, run.events)
+      invariant report_change.calls.size == changes_by(first, watches, run.events)
+      invariant not was_stopped()
+      decreases cutoffs.max_events - run.events
+
+      proof stepping_follows_the_history(first, run, time, cutoffs)
       if run.step(cutoffs) is some(runaway) {
         return outcome(run, watcher, last_moment, :ran_away(runaway))
       }
@@ -263,8 +428,14 @@ export fn Model.simulate_watching(
       // Following an event takes time even if there's nothing to watch.
       if watches.is_empty() { continue }
 
+      spec before = watcher
+      proof watcher_is_ready(watcher, first, run.events - 1)
       watcher.follow(run.last_rule(), run.last_event.time)
-      for change in watcher.changes {
+      proof watcher_keeps_up(before, watcher, first, run.events)
+      for done, change in watcher.changes {
+        invariant report_change.calls.size == changes_by(first, watches, run.events - 1) + done
+        invariant not was_stopped()
+
         if report_change(change, run.counts, observe) is :stop {
           return outcome(run, watcher, last_moment, :stopped)
         }
@@ -304,6 +475,37 @@ fn outcome(run: Trajectory, watcher: Watcher, last_moment: F64, ending: Ending) 
   }
 }
 
+spec fn was_stopped() -> Bool { report returned :stop or report_change returned :stop }
+
+// The history has `n` changes before this one, and these are the counts just after its event.
+spec fn is_nth_change(
+  change: Change,
+  counts: [Size],
+  n: Int,
+  first: Trajectory,
+  watches: [Watch],
+) -> Bool {
+  opaque
+
+  any event in 1..=1 << 56 {
+    is_change(change, first, watches, event, n)
+      and first.after(event) is some(there)
+      and counts == there.counts
+  }
+}
+
+spec fn is_up_to_date(
+  watcher: Watcher,
+  watches: [Watch],
+  cutoffs: Cutoffs,
+  first: Trajectory,
+  events: Int,
+) -> Bool {
+  identical(watcher.watches, watches)
+    and watcher.max_count == cutoffs.max_count
+    and (watches.is_empty() or watcher.is_after(first, events))
+}
+
 spec fn are_moments(times: [F64]) -> Bool {
   every at, time in times {
     time.is_finite() and time >= 0.0 and (at == 0 or times[at - 1] <= time)
@@ -318,6 +520,23 @@ spec fn BadRun.is_true_of(self, times: [F64], start: [Size], cutoffs: Cutoffs) -
   }
 }
 
+// This is the first fault of the first watch that has one.
+spec fn BadWatch.is_first_in(self, watches: [Watch], species_count: Int, max_count: Int) -> Bool {
+  index = match self {
+    :unknown_species(at) | :bad_levels(at) | :weights_too_large(at) => at
+  }
+
+  watch = watches.get(index) else return false
+  is_known = watch.names_known_species(species_count)
+  (every earlier in watches[..index] { earlier.is_valid(species_count, max_count) })
+    and match self {
+      :unknown_species(_) => not is_known
+      :bad_levels(_) => is_known and watch.low >= watch.high
+      :weights_too_large(_) =>
+        is_known and watch.low < watch.high and not watch.is_valid(species_count, max_count)
+    }
+}
+
 fn check_times(times: [F64]) fails BadRun {
   claim succeeds == are_moments(times)
 
@@ -328,6 +547,9 @@ fn check_times(times: [F64]) fails BadRun {
 }
 
 fn check_watches(watches: [Watch], species_count: Size, max_count: Size) fails BadWatch {
+  claim succeeds == every watch in watches { watch.is_valid(species_count, max_count) }
+  claim if fails problem { problem.is_first_in(watches, species_count, max_count) }
+
   for index, watch in watches {
     if watch.terms.any(term => term.species >= species_count) { fail :unknown_species(index) }
     if watch.low >= watch.high { fail :bad_levels(index) }

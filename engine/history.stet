@@ -61,6 +61,14 @@ pub spec fn Trajectory.after(self, events: Int) -> Trajectory? {
   if runaway is none { next } else { none }
 }
 
+pub spec fn Trajectory.counts_after(self, events: Int) -> [Size] {
+  if @after(events) is some(there) { there.counts } else { [] }
+}
+
+pub spec fn Trajectory.time_after(self, events: Int) -> F64 {
+  if @after(events) is some(there) { there.last_event.time } else { F64.infinity() }
+}
+
 pub proof fn history_follows_the_table(first: Trajectory, events: Int) {
   require events >= 1
   claim if first.after(events) is some(next) {
@@ -133,6 +141,32 @@ pub proof fn advancing_follows_the_history(
     cutoffs_change_no_event(from, cutoffs)
     advancing_follows_the_history(first, next, time, cutoffs)
   }
+}
+
+// `run` is a point in the history that a run to `time` passes through.
+pub spec fn Trajectory.passes(self, run: Trajectory, time: F64, cutoffs: Cutoffs) -> Bool {
+  run.is_within(cutoffs)
+    and identical(@after(run.events), some(run))
+    and @has_events_by(run.events, time)
+    and identical(advanced(run, time, cutoffs), advanced(self, time, cutoffs))
+}
+
+pub proof fn stepping_follows_the_history(
+  first: Trajectory,
+  from: Trajectory,
+  time: F64,
+  cutoffs: Cutoffs,
+) {
+  require first.passes(from, time, cutoffs), from.is_due(time)
+  claim if stepped(from, cutoffs) is some((next, runaway)) {
+    if runaway is some(why) {
+      first.leads_to(next) and first.runs_away(time, next.events, why, cutoffs)
+    } else {
+      first.passes(next, time, cutoffs)
+    }
+  }
+
+  cutoffs_change_no_event(from, cutoffs)
 }
 
 proof fn cutoffs_change_no_event(from: Trajectory, cutoffs: Cutoffs) {

@@ -35,7 +35,7 @@ pub type Trajectory {
   pub readonly events: Size,
   pub readonly last_event: Instant,
   // The position of the rule that the last event fired.
-  last_fired: Size?,
+  pub readonly last_fired: Size?,
   next_event: Instant,
   propensities: SumTree,
   rng: random.Rng,
@@ -82,6 +82,8 @@ pub fn Trajectory.has_died_out(self) -> Bool {
 }
 
 pub fn Trajectory.last_rule(self) -> read Rule {
+  proved require @last_fired is some(index) and index < @network.rules.size
+
   @network.rules[@last_fired else panic("no event has fired")]
 }
 
@@ -137,6 +139,12 @@ pub inline fn Trajectory.step(edit self, cutoffs: Cutoffs) -> Runaway? {
   claim if result is none {
     @events == old @events + 1
       and any rule in @network.rules { rule.reaction.turns(old @counts, @counts) }
+  }
+
+  claim if result is none {
+    @last_fired is some(index)
+      and index < @network.rules.size
+      and @network.rules[index].reaction.turns(old @counts, @counts)
   }
 
   // It takes two fresh random numbers. One picks the reaction, and the other the next wait.

@@ -1,5 +1,7 @@
 // One watch: what it reads, which side that puts it on, and how long it has spent on each.
 
+part reading
+
 import ./rule { Species }
 
 pub data Term { species: Species, weight: Int }
@@ -14,16 +16,32 @@ pub type Side = low | high | undecided
 // Returns true if the sizes of the weights, added up and multiplied by `max_count`, are at most
 // 2^62.
 pub fn Watch.fits(self, max_count: Size) -> Bool {
+  claim result == (total_size(@terms) * max_count <= 1 << 62)
+
   var total: i128 = 0
-  for term in @terms { total += i128(term.weight).abs() }
+  for at, term in @terms {
+    invariant total == total_size(@terms[..at]) and total <= at * (1 << 63)
+
+    total += i128(term.weight).abs()
+  }
 
   // The product could overflow even an i128.
   max_count == 0 or total <= (1 << 62) / max_count
 }
 
 pub fn Watch.reading(self, counts: [Size]) -> Int {
+  proved require @can_read(counts)
+  claim result == weighted_sum(@terms, counts)
+
   var reading = 0
-  for term in @terms { reading += term.weight * counts[term.species] }
+  for at, term in @terms {
+    invariant reading == weighted_sum(@terms[..at], counts)
+
+    prove weighted_sum(@terms[at..at + 1], counts) == term.weight * counts[term.species]
+    prove weighted_sum(@terms[0..at + 1], counts) == reading + term.weight * counts[term.species]
+    reading += term.weight * counts[term.species]
+  }
+
   reading
 }
 
@@ -48,6 +66,8 @@ pub fn Tally.stay(edit self, duration: F64) {
 }
 
 pub fn Tally.enter(edit self, side: Side) {
+  proved require @flips < 1 << 56
+
   if (@side, side) is (:low, :high) | (:high, :low) { @flips += 1 }
   @side = side
 }

@@ -11,7 +11,7 @@ fn turning(reactants: List<Species>, products: List<Species>) -> Rule {
 
 test "one event's changes come once each, in the order of the watches" {
   watches = [watching([(1, 1)], 0, 1), watching([(0, -9), (1, 9)], -9, 0), watching([(0, 1)], 0, 1)]
-  var watcher = Watcher(watches, [1, 0, 0])
+  var watcher = Watcher(watches, [1, 0, 0], 1)
   watcher.follow(turning([0], [1]), 2.0)
   expect watcher.changes == [
     Change { time: 2.0, watch: 0, left: :low, entered: :high },
@@ -25,7 +25,7 @@ test "one event's changes come once each, in the order of the watches" {
 
 test "a level that's only reached halfway through an event isn't reached" {
   watches = [watching([(0, 1), (1, 1), (1, 1)], 6, 8)]
-  var watcher = Watcher(watches, [7, 0])
+  var watcher = Watcher(watches, [7, 0], 7)
   watcher.follow(turning([0, 0], [1]), 2.0)
   expect watcher.changes.is_empty()
   expect watcher.tallies(5.0) == [Tally { ..Tally(:undecided), time_undecided: 5.0 }]
@@ -33,7 +33,7 @@ test "a level that's only reached halfway through an event isn't reached" {
 
 test "two flips at the same time both count" {
   watches = [watching([(0, 1)], 0, 1)]
-  var watcher = Watcher(watches, [0])
+  var watcher = Watcher(watches, [0], 1)
   watcher.follow(turning([], [0]), 2.0)
   watcher.follow(turning([0], []), 2.0)
   expect watcher.tallies(5.0) == [Tally { ..Tally(:low), flips: 2, time_low: 5.0 }]
@@ -45,7 +45,7 @@ test "one event can move a reading by 2^62" {
     watching([(0, -(1 << 61)), (0, -(1 << 61))], -(1 << 62), 0),
     watching([(0, 1 << 62)], Int.min_value(), Int.max_value()),
   ]
-  var watcher = Watcher(watches, [0])
+  var watcher = Watcher(watches, [0], 1)
   watcher.follow(turning([], [0]), 2.0)
   expect watcher.tallies(2.0).map(tally => tally.side) == [:high, :low, :undecided]
 }
