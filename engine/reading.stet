@@ -59,11 +59,7 @@ pub proof fn sum_is_bounded(terms: [Term], counts: [Size], max_count: Size) {
     <= weighted_sum(terms, counts)
     <= total_size(terms) * max_count
 
-  if terms.last() is some(term) {
-    sum_is_bounded(terms[..terms.size - 1], counts, max_count)
-    size = max(term.weight, -term.weight)
-    prove -size * max_count <= term.weight * (counts.get(term.species) else 0) <= size * max_count
-  }
+  if terms.size > 0 { sum_is_bounded(terms[..terms.size - 1], counts, max_count) }
 }
 
 proof fn part_fits(terms: [Term], counts: [Size], max_count: Size, from: Int, to: Int) {
@@ -72,7 +68,6 @@ proof fn part_fits(terms: [Term], counts: [Size], max_count: Size, from: Int, to
   claim -(1 << 62) <= weighted_sum(terms[from..to], counts) <= 1 << 62
 
   sum_is_bounded(terms[from..to], counts, max_count)
-  prove total_size(terms[from..to]) <= total_size(terms)
 }
 
 pub proof fn weight_is_bounded(terms: [Term], species: Int) {

@@ -147,13 +147,6 @@ pub proof fn watcher_keeps_up(before: Watcher, after: Watcher, first: Trajectory
     is_change(change, first, after.watches, event, earlier + at)
   }
 
-  prove every position, watch in after.watches {
-    after.standings[position].is_after(first, watch, event)
-  } by {
-    standing_keeps_up(before.standings[position], after.standings[position], first, watch, event)
-  }
-
-  prove lists_changed_watches(after.changes, first, after.watches, event)
   changes_are_counted(
     after.changes, first, after.watches, event, after.watches.size, after.changes.size,
   )
@@ -162,18 +155,6 @@ pub proof fn watcher_keeps_up(before: Watcher, after: Watcher, first: Trajectory
   } by {
     changes_are_counted(after.changes, first, after.watches, event, change.watch, at)
   }
-}
-
-proof fn standing_keeps_up(
-  before: Standing,
-  after: Standing,
-  first: Trajectory,
-  watch: Watch,
-  event: Int,
-) {
-  require event >= 1, before.is_after(first, watch, event - 1)
-  require after.follows(before, side_after(first, watch, event), first.time_after(event))
-  claim after.is_after(first, watch, event)
 }
 
 spec fn lists_changed_watches(

@@ -87,11 +87,7 @@ fn weights_by_species(watches: [Watch]) -> List<Map<Size, i128>> {
   claim are_weights_of(result, watches)
 
   var weights = List<Map<Size, i128>>()
-  for position, watch in watches {
-    invariant are_weights_of(weights, watches[..position])
-
-    add_weights(edit weights, watch, position)
-  }
+  for position, watch in watches { add_weights(edit weights, watch, position) }
 
   weights
 }
@@ -214,7 +210,6 @@ fn Watcher.decide_sides(edit self, time: F64) {
     }
 
     invariant are_changes(@changes, old @standings, @standings, time)
-    invariant every change in @changes { at > 0 and change.watch <= @candidates[at - 1] }
 
     left = @standings[position].tally.side
     entered = @watches[position].next_side(left, @readings[position])
