@@ -131,7 +131,8 @@ pub proof fn pausing_changes_nothing(from: Trajectory, pause: F64, time: F64, cu
   }
 }
 
-// Fires the next event, or else says why it couldn't. Without `inline`, small models run 5% slower.
+// Fires the next event, or else says why it couldn't. It's `inline`, as `fire` and
+// `refresh_readers` are, because a small model otherwise runs some 6% slower.
 pub inline fn Trajectory.step(edit self, cutoffs: Cutoffs) -> Runaway? {
   proved require not @has_died_out()
 
@@ -186,7 +187,7 @@ pub inline fn Trajectory.step(edit self, cutoffs: Cutoffs) -> Runaway? {
 }
 
 // Fires a rule, and works out again the propensities that depend on what it changed.
-fn fire(network: Network, rule: Rule, edit counts: [Size], edit propensities: SumTree) {
+inline fn fire(network: Network, rule: Rule, edit counts: [Size], edit propensities: SumTree) {
   proved require counts.size == network.readers.size and propensities.size == network.rules.size
   proved require every index in 0..propensities.size {
     is_current(network, propensities, counts, index)
@@ -227,7 +228,12 @@ fn fire(network: Network, rule: Rule, edit counts: [Size], edit propensities: Su
   }
 }
 
-fn refresh_readers(network: Network, species: Species, counts: [Size], edit propensities: SumTree) {
+inline fn refresh_readers(
+  network: Network,
+  species: Species,
+  counts: [Size],
+  edit propensities: SumTree,
+) {
   proved require counts.size == network.readers.size and propensities.size == network.rules.size
   proved require species < counts.size
   claim propensities.size == network.rules.size
