@@ -2,7 +2,8 @@
 
 A library that plays out chemical reactions one random event at a time, for a Rust program to call.
 Give it a table of reactions, starting counts and a seed, and it calls back with the counts at the
-moments you ask about. It uses Gillespie's direct method, which is exact and has no time step.
+moments you ask about. It can also watch for a switch to flip, and call back at the very event that
+flips it. It uses Gillespie's direct method, which is exact and has no time step.
 
 ## Try it
 
@@ -21,6 +22,9 @@ cells and the share that have flipped, and prints:
         40                 279                   257        400                  23.8
         80                  81                  1142         91                   7.1
        160                   4                 24966          4                   0.1
+
+A cell starts low, with protein A on. It's high once B leads by three quarters of the usual level,
+and low again once A does. The mean wait is for a cell's first flip, and "all flips" counts both ways.
 
 A mean wait is only as good as the number of flips behind it. From n flips, expect it to be off by
 about 1 part in the square root of n, so the last one gives little more than the order of magnitude.
@@ -73,7 +77,7 @@ DiedOut, last event at 5.41
 | `Stopped` | The callback stopped the run. |
 | `RanAway(why)` | The next event would have passed your `max_count` or `max_events`, or the rates overflowed a float. Moments that weren't reached weren't reported. |
 
-The callback only runs at your moments, so it's the cutoffs that end a system that explodes between
+This callback only runs at your moments, so it's the cutoffs that end a system that explodes between
 two of them. Counts and cutoffs can be up to 2^56.
 
 A small model runs at ten million events a second or more. For each species that an event changes,
@@ -81,6 +85,64 @@ it works out again every reaction that needs that species. So a table of a milli
 about half a million events a second if each species is needed by a few, but at only about 20 if they
 all use up the same one. A reaction with k different reactants takes some k^2 steps, which is about
 10 microseconds for 100 of them.
+
+## Watch for flips
+
+Samples can miss a flip that comes between them. `simulate_watching` runs as `simulate` does, and also
+takes a list of watches, which miss none. This is `cargo run --example flicker`:
+
+```rust
+use stet_kinetics::{Control, Cutoffs, Model, Occasion, Reaction, Term, Watch};
+
+const OFF: usize = 0;
+const ON: usize = 1;
+
+fn main() -> Result<(), Box<dyn std::error::Error>> {
+    let turn = |from, to, rate| Reaction { reactants: vec![from], products: vec![to], rate };
+    let model = Model::new(&[turn(OFF, ON, 1.0), turn(ON, OFF, 3.0)], &[1, 0])?;
+    let cutoffs = Cutoffs { max_count: 1_000, max_events: 1_000_000 };
+    let is_on = Watch { terms: vec![Term { species: ON, weight: 1 }], low: 0, high: 1 };
+
+    let ended =
+        model.simulate_watching(1, &[1.0, 2.0], &cutoffs, &[is_on], |occasion, counts| {
+            match occasion {
+                Occasion::Sample(time) => println!("at {time}: {} on", counts[ON]),
+                Occasion::Change(change) => println!("at {:.2}: {:?}", change.time, change.entered),
+            }
+            Ok(Control::Proceed)
+        })?;
+    println!("{} flips, high for {:.2}", ended.tallies[0].flips, ended.tallies[0].time_high);
+    Ok(())
+}
+```
+
+```text
+at 1: 0 on
+at 1.21: High
+at 1.50: Low
+at 2: 0 on
+2 flips, high for 0.28
+```
+
+- **A watch reads** the exact sum of each term's weight times its count. Weights and levels may be
+  negative, a species may be listed twice, and no terms read 0.
+- **Its side** is `Low` once the reading is at or below `low`, and `High` once it's at or above
+  `high`. In between it keeps its side, or is `Undecided` if it has never reached a level. Its first
+  side isn't reported. Leaving `Undecided` is a change, but isn't a flip.
+- **A change** has its event's `time`, rounded up, the position of the `watch`, and the sides that it
+  `left` and `entered`. The counts are those just after that event. It comes before any sample that
+  includes the event, and one event's changes come in the list's order.
+- **A stop at a change** ends the run just after that event. All of the event's changes are counted,
+  even those that weren't reported yet. An event that a cutoff forbids changes no watch.
+- **The result** has the usual `outcome`, the `time_watched`, and `tallies`. The time watched is the
+  later of the last event and the last moment reported, or 0 with neither. Each watch's tally has its
+  final `side`, its `flips`, and its `time_low`, `time_high` and `time_undecided`.
+- **A watch is refused** if it names an unknown species, if `low` isn't below `high`, or if the sizes
+  of its weights, added up and multiplied by `max_count`, exceed 2^62.
+
+An event only visits the watches that list a species whose count it changed, and memory doesn't grow
+with the number of flips. A run of 150 million flips took 22 seconds and under 3 MB. Each call of the
+callback copies all the counts.
 
 ## What's proved
 
@@ -111,6 +173,19 @@ all use up the same one. A reaction with k different reactants takes some k^2 st
 - No table or run causes a panic, so no index or count goes out of range. Running out of memory isn't
   covered.
 
+With watches:
+
+- The history and the samples are the same as without them.
+- The changes that are reported are exactly the history's, each once and in order, with its event's
+  time and counts. Only a stop cuts them short. A watch's changes follow from its exact reading after
+  each event, so they don't depend on your moments or on the other watches.
+- A sample comes after the changes of every event that it includes, and before any other.
+- After a stop at a change there's no further call, and the outcome stands just after that event.
+- Each final side and number of flips is that of the same history, up to the outcome's last event.
+  The time on a side is the sum, in floats, of the stays on it, up to the time watched.
+- A run that's otherwise sound is refused exactly if a watch has a fault. The refusal gives the first
+  fault of the first such watch, and comes before any callback.
+
 ## What's only tested
 
 The proofs take these as they are:
@@ -124,20 +199,26 @@ The proofs take these as they are:
 - **That all this gives the right odds,** which also depends on the random generator and on `ln`.
   Generated tables are compared with the textbook method event by event, with few molecules and with
   many, and simple models with their known distributions.
+- **That a watch's three times add up** to the time watched, to 15 digits.
+- **That a run with watches calls your callback for its reports and nothing else.** The proofs cover
+  the reports, and that making one passes it on. Generated runs are compared with a plain model call
+  by call, and stopped at each call.
+- **What watches cost,** in time and in memory.
 - **Everything on the Rust side,** including the generated crate that calls your closure.
-- **The gene switch.** Cells of 10 and 20 copies flip as often as its master equation says, which is
-  solved with no random numbers. So do cells of 40 and 80, in slow/larger_cells.sh. Cells of 160 are
-  only held to the table above, which is a record of what the program printed.
+- **The gene switch.** Cells of 10 and 20 copies first flip as soon as its master equation says, which
+  is solved with no random numbers. So do cells of 40 and 80, in slow/larger_cells.sh. Cells of 160,
+  and the last two columns, are only held to the table above.
 
 ## Where things are
 
 | Path | What it has |
 |-|-|
-| kinetics.stet | What Rust calls, and the checks on its input |
+| kinetics.stet | What Rust calls, the checks on its input, and the event loop |
 | callback.stet | What a callback has to see, for the proofs |
-| engine/ | A reaction's arithmetic, the weighted choice, the clock and the event loop |
+| engine/ | A reaction's arithmetic, the weighted choice, the clock, one event, and the watches |
 | engine/mass_action.stet, engine/history.stet | What a propensity and a history have to be, for the proofs |
-| tests/ | Simple models against their known answers |
+| engine/reading.stet, engine/watcher_spec.stet, engine/watched_history.stet | What a watch has to read, do at one event and see of a history, for the proofs |
+| tests/ | Simple models against their known answers, and watches against given cases and a plain model |
 | hosts/rust/ | The gene switch, its plots, and tests of the built library |
-| test/hosts.sh | Builds the crate, runs the Rust tests and both examples, and checks them against this page |
+| test/hosts.sh | Builds the crate, runs the Rust tests, the experiment and the examples, and checks them against this page |
 | slow/larger_cells.sh | Checks of the gene switch that take minutes, and are run by hand |
