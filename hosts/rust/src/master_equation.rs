@@ -114,7 +114,16 @@ fn steady_share(no_flip: &[f64]) -> Option<f64> {
     let share = |sample: usize| 1.0 - no_flip[sample] / no_flip[sample - 1];
     let latest = no_flip.len() - 1;
     let earlier = latest.checked_sub(SAMPLES_PER_LIFETIME).filter(|&sample| sample > 0)?;
-    ((share(latest) / share(earlier) - 1.0).abs() < 0.002).then(|| share(latest))
+    // Until a large cell has had time to flip, the shares are rounding errors, which can be equal.
+    let is_real = share(latest) > 1e-12;
+    (is_real && (share(latest) / share(earlier) - 1.0).abs() < 0.002).then(|| share(latest))
+}
+
+#[test]
+fn rounding_errors_are_not_a_steady_share() {
+    let losing = |share: f64| (0..20).map(|sample| (1.0 - share).powi(sample)).collect::<Vec<_>>();
+    assert_eq!(steady_share(&losing(f64::EPSILON)), None);
+    assert_eq!(steady_share(&losing(0.5)), Some(0.5));
 }
 
 /// Each comparison allows four standard errors. The seeds are fixed, so its result never varies.
