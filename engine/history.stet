@@ -21,11 +21,17 @@ spec fn Trajectory.next_reaction(self) -> Reaction? {
 
 // The next event is an exponential wait after the last one, by the first number from `rng`.
 spec fn Trajectory.is_scheduled_by(self, rng: random.Rng) -> Bool {
-  if @network.is_dead(@counts) { return true }
-
   (share, rest) = drawn(rng)
-  wait = max(-(1.0 - share).ln() / @propensities.total(), 5e-324)
-  identical(@next_event, @last_event.plus(wait)) and identical(@rng, rest)
+  @waits(@last_event, -(1.0 - share).ln()) and identical(@rng, rest)
+}
+
+// The next event comes when the propensities have used up this length, starting at `from`.
+spec fn Trajectory.waits(self, from: Instant, length: F64) -> Bool {
+  total = @propensities.total()
+  identical(@wait.from, from)
+    and identical(@wait.length, length)
+    and @wait.pace == total
+    and (@network.is_dead(@counts) or identical(@wait.end, from.plus(max(length / total, 5e-324))))
 }
 
 // What `why` says of the next event is so.
@@ -73,7 +79,7 @@ pub proof fn history_follows_the_table(first: Trajectory, events: Int) {
   require events >= 1
   claim if first.after(events) is some(next) {
     first.after(events - 1) is some(previous)
-      and identical(next.last_event, previous.next_event)
+      and identical(next.last_event, previous.wait.end)
       and any rule in first.network.rules { rule.reaction.turns(previous.counts, next.counts) }
   }
 }
@@ -86,7 +92,7 @@ pub spec fn Trajectory.has_events_by(self, events: Int, time: F64) -> Bool {
 }
 
 pub spec fn Trajectory.has_another_by(self, time: F64) -> Bool {
-  not @network.is_dead(@counts) and @next_event.time <= time
+  not @network.is_dead(@counts) and @wait.end.time <= time
 }
 
 // These are the counts at `time`, with every event up to it and none that's later.

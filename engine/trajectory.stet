@@ -8,6 +8,7 @@ import ./instant { Instant }
 import ./network { Network }
 import ./rule { Reaction, Rule, Species, only_reactants_matter }
 import ./sum_tree { SumTree }
+import ./wait { Wait }
 
 // When to give up on a system that runs away. A run ends before the event that would pass either.
 pub data Cutoffs {
@@ -36,7 +37,7 @@ pub type Trajectory {
   pub readonly last_event: Instant,
   // The position of the rule that the last event fired.
   pub readonly last_fired: Size?,
-  next_event: Instant,
+  wait: Wait,
   propensities: SumTree,
   rng: random.Rng,
 }
@@ -61,17 +62,8 @@ pub fn Trajectory.new(network: Network, counts: [Size], seed: u64) -> Trajectory
   for index, rule in network.rules { propensities.set(index, rule.propensity(counts)) }
 
   last_event = Instant.start()
-  next_event = last_event.plus(draw_wait(edit rng, propensities.total()))
-  Trajectory {
-    network,
-    counts,
-    events: 0,
-    last_event,
-    last_fired: none,
-    next_event,
-    propensities,
-    rng,
-  }
+  wait = draw_wait(edit rng, last_event, propensities.total())
+  Trajectory { network, counts, events: 0, last_event, last_fired: none, wait, propensities, rng }
 }
 
 // Returns true if no reaction can ever fire again.
@@ -95,7 +87,7 @@ pub spec fn Trajectory.is_within(self, cutoffs: Cutoffs) -> Bool {
 pub fn Trajectory.is_due(self, time: F64) -> Bool {
   claim result == @has_another_by(time)
 
-  not @has_died_out() and @next_event.time <= time
+  not @has_died_out() and @wait.end.time <= time
 }
 
 // This is `step` in a form that claims can call.
@@ -152,7 +144,7 @@ pub inline fn Trajectory.step(edit self, cutoffs: Cutoffs) -> Runaway? {
   claim if result is none {
     (old self).next_reaction() is some(reaction)
       and reaction.turns(old @counts, @counts)
-      and identical(@last_event, old @next_event)
+      and identical(@last_event, old @wait.end)
       and @is_scheduled_by(drawn(old @rng).1)
   }
 
@@ -160,7 +152,7 @@ pub inline fn Trajectory.step(edit self, cutoffs: Cutoffs) -> Runaway? {
     @counts == old @counts
       and @events == old @events
       and identical(@last_event, old @last_event)
-      and identical(@next_event, old @next_event)
+      and identical(@wait, old @wait)
   }
 
   claim if (old self).is_within(cutoffs) { @is_within(cutoffs) }
@@ -181,8 +173,8 @@ pub inline fn Trajectory.step(edit self, cutoffs: Cutoffs) -> Runaway? {
   fire(@network, rule, edit @counts, edit @propensities)
   @events += 1
   @last_fired = chosen
-  @last_event = @next_event
-  @next_event = @last_event.plus(draw_wait(edit @rng, @propensities.total()))
+  @last_event = @wait.end
+  @wait = draw_wait(edit @rng, @last_event, @propensities.total())
   none
 }
 
@@ -251,12 +243,8 @@ inline fn refresh_readers(
   }
 }
 
-// The smallest float above 0.
-const shortest_wait = 5e-324
-
-// Draws the exponential wait until the next event, when events come at the rate `total`. A true
-// wait is never 0, but the formula gives that if the random number is 0 or the total is infinite.
-fn draw_wait(edit rng: random.Rng, total: F64) -> F64 {
-  if total == 0.0 { return F64.infinity() }
-  max(-(1.0 - rng.float()).ln() / total, shortest_wait)
+// Draws the exponential wait until the next event, when events come at the rate `total`. A dead
+// system has one too, for a dose that may revive it.
+fn draw_wait(edit rng: random.Rng, from: Instant, total: F64) -> Wait {
+  Wait(from, -(1.0 - rng.float()).ln(), total)
 }

@@ -119,7 +119,7 @@ fn Trajectory.advance_to(edit self, time: F64, cutoffs: Cutoffs) -> Runaway? {
 test "an event counts from its own moment on" {
   network = Network([Reaction { reactants: [0], products: [], rate: 1.0 }], 1)
   var trajectory = Trajectory(network, [1], 7)
-  due = trajectory.next_event.time
+  due = trajectory.wait.end.time
   expect trajectory.advance_to(due.nextafter(0.0), generous) is none and trajectory.counts == [1]
   expect trajectory.advance_to(due, generous) is none and trajectory.counts == [0]
 }
@@ -131,7 +131,7 @@ test "however late a moment is, it has the events before it and no others" (seed
   trigger = Reaction { reactants: [0], products: [1], rate: slow }
   network = Network([trigger, Reaction { reactants: [1], products: [1], rate: fast }], 2)
   var trajectory = Trajectory(network, [1, 0], seed)
-  triggered = trajectory.next_event.time
+  triggered = trajectory.wait.end.time
 
   // The model's time starts at the trigger, so it's small enough to add up plainly.
   var rng = random.new(seed), events = 0, due = 0.0, moment = triggered
