@@ -42,6 +42,8 @@ None.
 - Doses after the last moment are still checked for faults. With no moments, no dose is given.
 - A dose that changes no count is still given, so the time watched reaches it.
 - If a dose makes the rates overflow, the doses and samples at its time still come before `TooFast`.
+- Events and given doses together can't pass 2^56, the most flips that a tally holds. A run would
+  take decades to get there, and then ends with `TooManyEvents`.
 - In the example, a cell's watch reads protein B minus protein A, and its levels are minus and plus
   three quarters of the usual level, rounded away from 0. A cell starts low, has flipped from the event
   that first takes it high, and runs for all 200 lifetimes.

@@ -4,13 +4,15 @@ part history
 
 import random
 
+import ./dose { Dose }
 import ./instant { Instant }
 import ./network { Network }
 import ./rule { Reaction, Rule, Species, only_reactants_matter }
 import ./sum_tree { SumTree }
 import ./wait { Wait }
 
-// When to give up on a system that runs away. A run ends before the event that would pass either.
+// When to give up on a system that runs away. A run ends before the event or the dose that would
+// pass either.
 pub data Cutoffs {
   // The most molecules that any one species may have.
   max_count: Size,
@@ -20,29 +22,40 @@ pub data Cutoffs {
 
 // Why a run couldn't go on.
 pub type Runaway =
-  // The next event would have taken this species above `max_count`.
+  // The next event or dose would have taken this species above `max_count`.
   | too_many_molecules(Species)
   // `max_events` events have fired, and another was due.
   | too_many_events
   // The reactions together would fire more often than a float can say.
   | too_fast
 
-// The time of the next event is drawn as soon as the last one has fired, and is kept until it
-// comes. So random numbers are drawn only by events, and looking at the counts can't change the
+// A history goes forward in steps, each of which is an event or a dose.
+pub type Step =
+  // The rule at this position fired.
+  | event(Size)
+  // A dose changed this species' count by so much, which for a wash may be less than its amount.
+  | dose(Species, Int)
+
+// The wait for the next event is drawn as soon as the last one has fired, and is kept until it
+// ends. So random numbers are drawn only by events, and looking at the counts can't change the
 // history.
 pub type Trajectory {
   pub readonly network: read Network,
+  pub readonly doses: [Dose],
   pub readonly counts: List<Size>,
   pub readonly events: Size,
+  // How many of the doses have been given.
+  pub readonly given: Size,
   pub readonly last_event: Instant,
-  // The position of the rule that the last event fired.
-  pub readonly last_fired: Size?,
+  pub readonly last_step: Step?,
   wait: Wait,
   propensities: SumTree,
   rng: random.Rng,
 }
   claim @counts.size == @network.readers.size and @propensities.size == @network.rules.size
   claim every index in 0..@propensities.size { is_current(@network, @propensities, @counts, index) }
+  claim every dose in @doses { dose.species < @counts.size }
+  claim @given <= @doses.size and @events + @given <= 1 << 56
 
 // A reaction's weight is the propensity that the counts give it. So it has a chance of coming next
 // exactly when it can fire.
@@ -52,9 +65,16 @@ spec fn is_current(network: Network, propensities: SumTree, counts: [Size], inde
     and propensities.weight(index) == network.rules[index].mass_action(counts)
 }
 
-pub fn Trajectory.new(network: Network, counts: [Size], seed: u64) -> Trajectory {
+pub fn Trajectory.new(
+  network: Network,
+  counts: [Size],
+  seed: u64,
+  doses: [Dose] = [],
+) -> Trajectory {
   proved require counts.size == network.readers.size
+  proved require every dose in doses { dose.species < counts.size and dose.time > 0.0 }
   claim identical(result.network, network) and result.counts == counts and result.events == 0
+  claim identical(result.doses, doses) and result.given == 0
   claim result.last_event.time == 0.0 and result.is_scheduled_by(random.new(seed))
   claim not result.has_another_by(0.0)
 
@@ -63,30 +83,49 @@ pub fn Trajectory.new(network: Network, counts: [Size], seed: u64) -> Trajectory
 
   last_event = Instant.start()
   wait = draw_wait(edit rng, last_event, propensities.total())
-  Trajectory { network, counts, events: 0, last_event, last_fired: none, wait, propensities, rng }
+  Trajectory {
+    network,
+    doses,
+    counts,
+    events: 0,
+    given: 0,
+    last_event,
+    last_step: none,
+    wait,
+    propensities,
+    rng,
+  }
 }
 
-// Returns true if no reaction can ever fire again.
+// Returns true if no reaction can ever fire again, unless a dose revives it.
 pub fn Trajectory.has_died_out(self) -> Bool {
   claim result == @network.is_dead(@counts)
 
   @propensities.total() == 0.0
 }
 
-pub fn Trajectory.last_rule(self) -> read Rule {
-  proved require @last_fired is some(index) and index < @network.rules.size
+pub fn Trajectory.steps(self) -> Size { @events + @given }
 
-  @network.rules[@last_fired else panic("no event has fired")]
+pub fn Trajectory.last_dose_time(self) -> F64 {
+  if @given == 0 { 0.0 } else { @doses[@given - 1].time }
+}
+
+pub fn Trajectory.last_step_time(self) -> F64 {
+  if @last_step is some(:dose(_, _)) { @last_dose_time() } else { @last_event.time }
 }
 
 pub spec fn Trajectory.is_within(self, cutoffs: Cutoffs) -> Bool {
   @events <= cutoffs.max_events and every count in @counts { count <= cutoffs.max_count }
 }
 
-// Returns true if the next event comes at or before `time`.
+// Returns true if the next step comes at or before `time`.
 pub fn Trajectory.is_due(self, time: F64) -> Bool {
   claim result == @has_another_by(time)
 
+  @is_event_due(time) or (@doses.get(@given) is some(dose) and dose.time <= time)
+}
+
+fn Trajectory.is_event_due(self, time: F64) -> Bool {
   not @has_died_out() and @wait.end.time <= time
 }
 
@@ -123,9 +162,38 @@ pub proof fn pausing_changes_nothing(from: Trajectory, pause: F64, time: F64, cu
   }
 }
 
-// Fires the next event, or else says why it couldn't. It's `inline`, as `fire` and
-// `refresh_readers` are, because a small model otherwise runs some 6% slower.
+// Takes the next step, or else says why it couldn't. It's `inline`, as is all that fires an event,
+// because a small model otherwise runs some 6% slower.
 pub inline fn Trajectory.step(edit self, cutoffs: Cutoffs) -> Runaway? {
+  proved require not @has_died_out() or @given < @doses.size
+
+  if @given < @doses.size and not @is_event_due(@doses[@given].time) {
+    @give_dose(cutoffs)
+  } else {
+    @fire_event(cutoffs)
+  }
+}
+
+// Every step may be a flip, and a tally can't count more of those than this.
+fn Trajectory.is_out_of_steps(self) -> Bool { @steps() == Size.largest() }
+
+fn Trajectory.give_dose(edit self, cutoffs: Cutoffs) -> Runaway? {
+  proved require @given < @doses.size
+
+  Dose { time, species, amount } = @doses[@given]
+  if amount > cutoffs.max_count - @counts[species] { return :too_many_molecules(species) }
+  if @is_out_of_steps() { return :too_many_events }
+
+  change = max(amount, -@counts[species])
+  @counts[species] += change
+  refresh_readers(@network, species, @counts, edit @propensities)
+  @given += 1
+  @last_step = :dose(species, change)
+  @wait = @wait.with_pace(@propensities.total(), time)
+  none
+}
+
+inline fn Trajectory.fire_event(edit self, cutoffs: Cutoffs) -> Runaway? {
   proved require not @has_died_out()
 
   // An event is one reaction from the table, which had its molecules.
@@ -135,7 +203,7 @@ pub inline fn Trajectory.step(edit self, cutoffs: Cutoffs) -> Runaway? {
   }
 
   claim if result is none {
-    @last_fired is some(index)
+    @last_step is some(:event(index))
       and index < @network.rules.size
       and @network.rules[index].reaction.turns(old @counts, @counts)
   }
@@ -162,7 +230,7 @@ pub inline fn Trajectory.step(edit self, cutoffs: Cutoffs) -> Runaway? {
 
   total = @propensities.total()
   if not total.is_finite() { return :too_fast }
-  if @events >= cutoffs.max_events { return :too_many_events }
+  if @events >= cutoffs.max_events or @is_out_of_steps() { return :too_many_events }
 
   chosen = @propensities.find(@rng.float() * total)
   rule = @network.rules[chosen]
@@ -172,7 +240,7 @@ pub inline fn Trajectory.step(edit self, cutoffs: Cutoffs) -> Runaway? {
 
   fire(@network, rule, edit @counts, edit @propensities)
   @events += 1
-  @last_fired = chosen
+  @last_step = :event(chosen)
   @last_event = @wait.end
   @wait = draw_wait(edit @rng, @last_event, @propensities.total())
   none

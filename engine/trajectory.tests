@@ -147,3 +147,53 @@ test "however late a moment is, it has the events before it and no others" (seed
     moment = moment.nextafter(F64.infinity())
   }
 }
+
+const fading = Reaction { reactants: [0], products: [], rate: 1.0 }
+
+test "a dose comes after an event at its own time, and before one that's any later" {
+  network = Network([fading], 1)
+  due = Trajectory(network, [1], 7).wait.end.time
+  (time, events) = each((due, 1), (due.nextafter(0.0), 0))
+  wash = [Dose { time, species: 0, amount: -1 }]
+  var trajectory = Trajectory(network, [1], 7, wash)
+  expect trajectory.advance_to(due, generous) is none
+  expect trajectory.events == events and trajectory.last_step == :dose(0, events - 1)
+}
+
+test "a dose is no event and draws nothing, even if it kills or revives the system" (seed: u64) {
+  network = Network([fading], 1)
+  doses = [3, 2, 0, -9, 4].map(amount => Dose { time: 1.0, species: 0, amount })
+  var trajectory = Trajectory(network, [0], seed, doses)
+  before = drawn(trajectory.rng).0
+  for count in [3, 5, 5, 0, 4] {
+    expect trajectory.step(Cutoffs { ..generous, max_events: 0 }) is none
+    expect trajectory.counts == [count] and trajectory.events == 0
+    expect drawn(trajectory.rng).0 == before
+  }
+}
+
+test "a system that's started by a dose waits as long as one that needed none" (seed: u64) {
+  network = Network([fading], 1)
+  doses = [Dose { time: 2.0, species: 0, amount: 3 }]
+  var late = Trajectory(network, [0], seed, doses)
+  expect late.advance_to(2.0, generous) is none
+  expect late.wait.end.time.is_near(2.0 + Trajectory(network, [3], seed).wait.end.time, 1e-14)
+}
+
+test "no amount overflows a count" {
+  network = Network([], 1)
+  amounts = [Int.min_value(), 1 << 56, each(1, Int.max_value())]
+  doses = amounts.map(amount => Dose { time: 1.0, species: 0, amount })
+  var trajectory = Trajectory(network, [1 << 56], 1, doses)
+  expect trajectory.advance_to(1.0, no_cutoffs) == :too_many_molecules(0)
+  expect trajectory.given == 2 and trajectory.counts == [1 << 56]
+}
+
+test "events and doses together stop at the most flips that a tally can count" {
+  network = Network([fading], 1)
+  doses = [1.0, each(1.0, 1e9)].map(time => Dose { time, species: 0, amount: 1 })
+  var trajectory = Trajectory(network, [0], 1, doses)
+  trajectory.events = (1 << 56) - 1
+  expect trajectory.advance_to(1e9, no_cutoffs) == :too_many_events
+  expect trajectory.given == 1 and trajectory.counts == [1]
+}
