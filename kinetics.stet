@@ -430,10 +430,7 @@ export fn Model.simulate_watching(
 
       spec before = watcher
       proof watcher_is_ready(watcher, first, run.events - 1)
-      if run.last_step is some(:event(fired)) {
-        watcher.follow(@network.rules[fired], run.last_event.time)
-      }
-
+      watcher.follow(run)
       proof watcher_keeps_up(before, watcher, first, run.events)
       for done, change in watcher.changes {
         invariant report_change.calls.size == changes_by(first, watches, run.events - 1) + done

@@ -1,4 +1,4 @@
-// Keeps a run's watches up to date, one event at a time.
+// Keeps a run's watches up to date, one event or dose at a time.
 
 part watcher_spec, watched_history
 
@@ -9,9 +9,10 @@ import ./watch {
   weight_of, weighted_sum,
 }
 
-// An event took a watch from one side to another.
+// An event or a dose took a watch from one side to another.
 pub data Change {
-  // When the event fired. It's rounded up, so a sample at this time includes the event.
+  // The dose's time, or the event's. That's rounded up, so a sample at this time includes the
+  // event.
   time: F64,
   // The watch's position in the list.
   watch: Size,
@@ -35,9 +36,9 @@ pub type Watcher {
   weights: List<Map<Size, i128>>,
   readings: List<Int>,
   standings: List<Standing>,
-  // The watches that the last event may have changed. It's kept so that events needn't allocate.
+  // The watches that the last step may have changed. It's kept so that events needn't allocate.
   candidates: List<Size>,
-  // What the last event did change, in the order of the watches.
+  // What the last step did change, in the order of the watches.
   pub readonly changes: List<Change>,
   pub readonly counts: ProofOnly<List<Size>>,
   pub readonly max_count: ProofOnly<Size>,
@@ -125,8 +126,21 @@ fn add_weights(edit weights: List<Map<Size, i128>>, watch: Watch, position: Size
   }
 }
 
-// Takes in an event, which fired `rule` at `time`.
-pub fn Watcher.follow(edit self, rule: Rule, time: F64) {
+// Takes in the step that `run` has just taken.
+pub fn Watcher.follow(edit self, run: Trajectory) {
+  match run.last_step else panic("no step has been taken") {
+    :event(fired) => @follow_event(run.network.rules[fired], run.last_event.time)
+    :dose(species, change) => @follow_dose(species, change, run.last_dose_time())
+  }
+}
+
+fn Watcher.follow_dose(edit self, species: Species, change: Int, time: F64) {
+  @candidates.clear()
+  @move_readings(species, change)
+  @decide_sides(time)
+}
+
+fn Watcher.follow_event(edit self, rule: Rule, time: F64) {
   proved require @is_ready() and rule.reaction.is_valid(@counts.size)
   proved require every species in 0..@counts.size {
     0 <= @counts[species] + rule.reaction.net_change(species) <= @max_count
@@ -222,7 +236,7 @@ fn Watcher.decide_sides(edit self, time: F64) {
   }
 }
 
-// Each watch's tally at `time`, if no event has come since the last one.
+// Each watch's tally at `time`, if no step has come since the last one.
 pub fn Watcher.tallies(self, time: F64) -> List<Tally> {
   claim @has_tallies(result, time)
 
