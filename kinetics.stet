@@ -6,6 +6,7 @@ part callback
 
 must not panic
 
+import ./engine/dose
 import ./engine/network { Network }
 import ./engine/rule
 import ./engine/trajectory {
@@ -26,6 +27,7 @@ pub type Watch = watch.Watch
 pub type Side = watch.Side
 pub type Tally = watch.Tally
 pub type Change = watcher.Change
+pub type Dose = dose.Dose
 
 // Why a table of reactions was refused. Each case has the reaction's position in the table.
 pub type BadModel = bad_rate(Size) | unknown_species(Size)
@@ -65,11 +67,24 @@ BadWatch is Shown {
   }
 }
 
+// Why a dose was refused. Each case has the dose's position in the list.
+pub type BadDose = unknown_species(Size) | bad_time(Size) | time_out_of_order(Size)
+
+BadDose is Shown {
+  fn text(self) -> Text {
+    match self {
+      :unknown_species(index) => "doses[{index}] names a species that has no starting count"
+      :bad_time(index) => "the time of doses[{index}] isn't finite and above 0"
+      :time_out_of_order(index) => "doses[{index}] is earlier than the dose before it"
+    }
+  }
+}
+
 // Why a run with watches is calling back.
 pub type Occasion =
   // It has reached this moment, and the counts are that moment's.
   | sample(F64)
-  // A watch has changed sides, and the counts are those just after the event that caused it.
+  // A watch has changed sides, and the counts are those just after the event or dose that did it.
   | change(Change)
 
 // What the callback wants the run to do next.
@@ -92,17 +107,17 @@ pub data Outcome {
   counts: List<Size>,
   // How many events fired.
   events: Size,
-  // When the last of them fired, or 0 if none did. If the system died out, this is when.
+  // When the last of them fired, or 0 if none did. If an event left the system dead, this is when.
   last_event_time: F64,
 }
 
 // Where a run with watches had got to, and what they saw on the way.
 pub data WatchedOutcome {
   outcome: Outcome,
-  // The later of the last event and the last moment that was reported, or 0 with neither.
+  // The latest of the last event, the last dose given and the last moment reported, or 0 with none.
   time_watched: F64,
-  // One for each watch. They count all of the last event's changes, even if a stop cut their
-  // reports short.
+  // One for each watch. They count all the changes of the last event or dose, even if a stop cut
+  // their reports short.
   tallies: List<Tally>,
 }
 
@@ -379,14 +394,34 @@ export fn Model.simulate_watching(
 
   claim if fails { report never called and report_change never called }
 
+  @simulate_dosing(seed, times, cutoffs, watches, [], observe) catch BadDose(_) {
+    panic("there's no dose to refuse")
+  }
+}
+
+// Runs as `simulate_watching` does, with or without watches, and also gives each of `doses` at its
+// time. They have to be in order, and those after the last of `times` aren't given. A dose comes
+// after any event at or before its time, and before a sample at that time.
+export fn Model.simulate_dosing(
+  self,
+  seed: u64,
+  times: [F64],
+  cutoffs: Cutoffs,
+  watches: [Watch],
+  doses: [Dose],
+  observe: fn(Occasion, [Size]) -> Control,
+) -> WatchedOutcome fails BadRun | BadWatch | BadDose {
+  spec first = Trajectory(@network, @start, seed, doses)
+
   check_times(times)
   if @start.find_where(count => count > cutoffs.max_count) is some(species) {
     fail BadRun.starts_above_max_count(species)
   }
 
   check_watches(watches, @start.size, cutoffs.max_count)
+  check_doses(doses, @start.size)
 
-  var run = Trajectory(@network, @start, seed)
+  var run = Trajectory(@network, @start, seed, doses)
   var watcher = Watcher(watches, @start, cutoffs.max_count)
   var last_moment = 0.0
   proof watcher_starts_right(watcher, first)
@@ -425,7 +460,7 @@ export fn Model.simulate_watching(
         return outcome(run, watcher, last_moment, :ran_away(runaway))
       }
 
-      // Following an event takes time even if there's nothing to watch.
+      // Following a step takes time even if there's nothing to watch.
       if watches.is_empty() { continue }
 
       spec before = watcher
@@ -467,7 +502,7 @@ fn report_change(
 
 fn outcome(run: Trajectory, watcher: Watcher, last_moment: F64, ending: Ending) -> WatchedOutcome {
   last_event_time = run.last_event.time
-  time_watched = max(last_event_time, last_moment)
+  time_watched = max(max(last_event_time, last_moment), run.last_dose_time())
   WatchedOutcome {
     outcome: Outcome { ending, counts: run.counts, events: run.events, last_event_time },
     time_watched,
@@ -554,6 +589,14 @@ fn check_watches(watches: [Watch], species_count: Size, max_count: Size) fails B
     if watch.terms.any(term => term.species >= species_count) { fail :unknown_species(index) }
     if watch.low >= watch.high { fail :bad_levels(index) }
     if not watch.fits(max_count) { fail :weights_too_large(index) }
+  }
+}
+
+fn check_doses(doses: [Dose], species_count: Size) fails BadDose {
+  for index, dose in doses {
+    if dose.species >= species_count { fail :unknown_species(index) }
+    if not (dose.time.is_finite() and dose.time > 0.0) { fail :bad_time(index) }
+    if index > 0 and dose.time < doses[index - 1].time { fail :time_out_of_order(index) }
   }
 }
 

@@ -4,15 +4,11 @@ import kinetics {
   BadRun, BadWatch, Change, Cutoffs, Model, Occasion, Reaction, Side, Species, Tally, Watch,
 }
 
-import ./recording { Call, Recording, record, usual_cutoffs, watching }
-
-fn reaction(reactants: List<Species>, products: List<Species>, rate: F64) -> Reaction {
-  Reaction { reactants, products, rate }
+import ./recording {
+  Call, Recording, change, moments, pairing, reaction, record, rounded, sample, tally,
+  usual_cutoffs, watching,
 }
 
-// Its events are at 0.5780, 1.4315 and 5.4136.
-fn pairing() -> Model { Model([reaction([0, 0], [1], 0.1)], [7, 0]) }
-const moments = [0.0, 1.0, 100.0]
 const two_pairs = watching([(1, 1)], 0, 2)
 
 fn flicker() -> Model {
@@ -20,18 +16,6 @@ fn flicker() -> Model {
 }
 
 const is_on = watching([(1, 1)], 0, 1)
-
-fn sample(time: F64, counts: List<Size>) -> Call { (:sample(time), counts) }
-
-fn change(time: F64, watch: Size, left: Side, entered: Side, counts: List<Size>) -> Call {
-  (:change(Change { time, watch, left, entered }), counts)
-}
-
-fn tally(side: Side, flips: Size, low: F64 = 0.0, high: F64 = 0.0, undecided: F64 = 0.0) -> Tally {
-  Tally { side, flips, time_low: low, time_high: high, time_undecided: undecided }
-}
-
-fn rounded(time: F64) -> F64 { (time * 1e4).round() / 1e4 }
 
 fn calls(run: Recording) -> List<Call> {
   run.calls.map(((occasion, counts)) => match occasion {
