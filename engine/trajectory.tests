@@ -24,18 +24,37 @@ fn plain_propensity(reaction: Reaction, counts: [Size]) -> F64 {
   reaction.rate * (ways / orders)
 }
 
-data Event { time: F64, counts: List<Size> }
+data Point { time: F64, counts: List<Size> }
 
-// The method as a textbook gives it, with nothing kept from one event to the next.
-fn plain_history(reactions: [Reaction], start: [Size], seed: u64, length: Int) -> List<Event> {
-  var rng = random.new(seed), time = 0.0, counts = copy start
-  var history = List<Event>()
+// The method as a textbook gives it for rates that change with time. An event fires once the total
+// rate, added up over the time since the last one, reaches a random threshold.
+fn plain_history(
+  reactions: [Reaction],
+  start: [Size],
+  seed: u64,
+  length: Int,
+  doses: [Dose],
+) -> List<Point> {
+  var rng = random.new(seed), time = 0.0, counts = copy start, given = 0
+  var threshold = -(1.0 - rng.float()).ln(), reached = 0.0
+  var history = List<Point>()
   for _ in 0..length {
     var total = 0.0
     for reaction in reactions { total += plain_propensity(reaction, counts) }
+
+    if doses.get(given) is some(dose)
+        and (total == 0.0 or reached + total * (dose.time - time) < threshold) {
+      reached += total * (dose.time - time)
+      time = dose.time
+      counts[dose.species] = max(counts[dose.species] + dose.amount, 0)
+      given += 1
+      history.push(Point { time, counts })
+      continue
+    }
+
     if total == 0.0 { break }
 
-    time += -(1.0 - rng.float()).ln() / total
+    time += (threshold - reached) / total
     point = rng.float() * total
     var chosen = 0, passed = plain_propensity(reactions[0], counts)
     while passed <= point {
@@ -45,7 +64,9 @@ fn plain_history(reactions: [Reaction], start: [Size], seed: u64, length: Int) -
 
     for species in reactions[chosen].reactants { counts[species] -= 1 }
     for species in reactions[chosen].products { counts[species] += 1 }
-    history.push(Event { time, counts })
+    history.push(Point { time, counts })
+    threshold = -(1.0 - rng.float()).ln()
+    reached = 0.0
   }
 
   history
@@ -53,15 +74,21 @@ fn plain_history(reactions: [Reaction], start: [Size], seed: u64, length: Int) -
 
 const generous = Cutoffs { max_count: 1000, max_events: 1000 }
 
-fn expect_textbook_history(reactions: [Reaction], start: [Size], seed: u64, length: Int) {
+fn expect_textbook_history(
+  reactions: [Reaction],
+  start: [Size],
+  seed: u64,
+  length: Int,
+  doses: [Dose] = [],
+) {
   network = Network(reactions, start.size)
-  var trajectory = Trajectory(network, start, seed)
-  history = plain_history(reactions, start, seed, length)
-  for event in history {
-    expect not trajectory.has_died_out()
+  var trajectory = Trajectory(network, start, seed, doses)
+  history = plain_history(reactions, start, seed, length, doses)
+  for point in history {
+    expect not trajectory.has_died_out() or trajectory.given < doses.size
     expect trajectory.step(no_cutoffs) is none
-    expect trajectory.counts == event.counts
-    expect trajectory.last_event.time.is_near(event.time, 1e-12 * event.time)
+    expect trajectory.counts == point.counts
+    expect trajectory.last_step_time().is_near(point.time, 1e-12 * point.time)
   }
 
   if history.size < length { expect trajectory.has_died_out() }
@@ -73,6 +100,17 @@ test "each event is the one that the textbook method gives" (
   seed: u64,
 ) {
   expect_textbook_history(rows.map(reaction_of), start.map(count => Size(count)), seed, 60)
+}
+
+test "with doses and washes, each step is still the textbook's" (
+  rows: List<Row>,
+  start: [Few; 4],
+  seed: u64,
+) {
+  var rng = random.new(~seed)
+  times = List.filled_by(20, _ => F64(1 + rng.below(12)) / 8.0).sorted()
+  doses = times.map(time => Dose { time, species: rng.below(4), amount: rng.below(9) - 5 })
+  expect_textbook_history(rows.map(reaction_of), start.map(count => Size(count)), seed, 60, doses)
 }
 
 // Makes up a table whose reactions are all about as likely when each species has `level` molecules,

@@ -1,7 +1,7 @@
 // Simple models, against answers that were worked out by hand. The seeds are fixed, so these tests
 // always give the same result.
 
-import kinetics { Cutoffs, Model, Outcome, Reaction, Species }
+import kinetics { Cutoffs, Dose, Model, Outcome, Reaction, Species }
 
 const runs = 4000
 const generous = Cutoffs { max_count: 1_000_000, max_events: 1_000_000 }
@@ -125,4 +125,30 @@ test "a moment late in a long run shows nothing that's made after it" {
   expected = (later - triggered) * 1e12
   made = model.simulate(1, [later], generous, (_, _) => :proceed).counts[2]
   expect has_mean([F64(made)], expected, expected)
+}
+
+fn dosed_outcomes_at(model: Model, time: F64, doses: [Dose]) -> List<Outcome> {
+  List.filled_by(runs, seed => {
+    model.simulate_dosing(u64(seed), [time], generous, [], doses, (_, _) => :proceed).outcome
+  })
+}
+
+test "a dosed molecule decays from the time of its dose, whether or not any were left" {
+  doses = [Dose { time: 1.0, species: 0, amount: 1 }]
+  outcomes = dosed_outcomes_at(Model([reaction([0], [], 1.0)], [1]), 1.5, doses)
+  (p, q) = ((-1.5).exp(), (-0.5).exp())
+  expect has_distribution(outcomes, [(1.0 - p) * (1.0 - q), p + q - 2.0 * p * q, p * q])
+}
+
+test "production under many short pulses of an enzyme is Poisson" {
+  // The enzyme is there for half of the time, and most pulses pass with no event.
+  doses = List.filled_by(20, at => {
+    Dose { time: F64(at + 1) / 10.0, species: 1, amount: if at % 2 == 0 { 3 } else { -100 } }
+  })
+
+  leak = each(0.0, 0.25)
+  model = Model([reaction([1], [1, 0], 1.0), reaction([], [0], leak)], [0, 0])
+  mean = 3.0 + 2.0 * leak
+  chances = List.filled_by(9, n => (-mean).exp() * mean.powi(n) / F64(n + 1).gamma())
+  expect has_distribution(dosed_outcomes_at(model, 2.0, doses), chances)
 }

@@ -1,12 +1,22 @@
-// Runs with watches, against a slow model. It learns the history from runs that have no watches,
-// and works out every reading afresh after every event.
+// Runs with watches and doses, against a slow model. It learns the events from runs that have no
+// watches, gives each dose by hand, and works out every reading afresh after every step.
 
-import kinetics { Change, Cutoffs, Ending, Model, Outcome, Reaction, Side, Tally, Watch }
+import kinetics { Change, Cutoffs, Dose, Ending, Model, Outcome, Reaction, Side, Tally, Watch }
 import random
 
-import ./recording { Call, Recording, record, watching }
+import ./recording { Call, Recording, record, record_dosed, watching }
 
-data Setup { model: Model, seed: u64, times: List<F64>, cutoffs: Cutoffs, watches: List<Watch> }
+data Setup {
+  model: Model,
+  seed: u64,
+  times: List<F64>,
+  cutoffs: Cutoffs,
+  watches: List<Watch>,
+  doses: List<Dose> = [],
+}
+
+// Where the history is just after an event or a dose.
+data Point { time: F64, outcome: Outcome }
 
 // There are few species and few molecules, and the levels are near the first reading. So watches
 // change often, and often at the same event.
@@ -32,18 +42,72 @@ fn made_up(seed: u64) -> Setup {
   Setup { model: Model(reactions, start), seed, times, cutoffs, watches }
 }
 
-fn Setup.unwatched(self, max_events: Size) -> Outcome {
-  @model.simulate(@seed, @times, Cutoffs { ..@cutoffs, max_events }, (_, _) => :proceed)
+// The doses often share a time with a moment or with each other.
+fn made_up_with_doses(seed: u64) -> Setup {
+  var rng = random.new(~seed)
+  times = List.filled_by(1 + rng.below(12), _ => F64(1 + rng.below(16)) / 2.0).sorted()
+  doses = times.map(time => Dose { time, species: rng.below(4), amount: rng.below(11) - 5 })
+  Setup { ..made_up(seed), doses }
 }
 
 fn Setup.run(self, stop_after: Int? = none) -> Recording {
-  record(@model, @times, @watches, @cutoffs, @seed, stop_after)
+  if @doses.is_empty() {
+    return record(@model, @times, @watches, @cutoffs, @seed, stop_after)
+  }
+
+  record_dosed(@model, @times, @watches, @doses, @cutoffs, @seed, stop_after)
+}
+
+fn Setup.unwatched(self, max_events: Size) -> Outcome {
+  cutoffs = Cutoffs { ..@cutoffs, max_events }
+  if @doses.is_empty() {
+    return @model.simulate(@seed, @times, cutoffs, (_, _) => :proceed)
+  }
+
+  record_dosed(@model, @times, [], @doses, cutoffs, @seed).ended.outcome
+}
+
+fn Setup.samples(self) -> List<Call> {
+  if not @doses.is_empty() { return Setup { ..self, watches: [] }.run().calls }
+
+  var samples = List<Call>()
+  _ = @model.simulate(@seed, @times, @cutoffs, (time, counts) => {
+    samples.push((:sample(time), copy counts))
+    :proceed
+  })
+
+  samples
+}
+
+// The events before each dose are those of a run that has only the doses before it.
+fn plain_history(setup: Setup) -> List<Point> {
+  last_moment = setup.times.last() else 0.0
+  due = setup.doses.filter(dose => dose.time <= last_moment)
+  var history: List<Point> = [
+    Point { time: 0.0, outcome: Setup { ..setup, doses: [] }.unwatched(0) },
+  ]
+  for given in 0..=due.size {
+    so_far = Setup { ..setup, times: [due.get(given)?.time else last_moment], doses: due[..given] }
+    var end = so_far.unwatched(setup.cutoffs.max_events)
+    for events in history.size - given..=end.events {
+      outcome = so_far.unwatched(events)
+      history.push(Point { time: outcome.last_event_time, outcome })
+    }
+
+    dose = due.get(given) else break
+    count = max(end.counts[dose.species] + dose.amount, 0)
+    if end.ending is :ran_away(_) or count > setup.cutoffs.max_count { break }
+    end.counts[dose.species] = count
+    history.push(Point { time: dose.time, outcome: end })
+  }
+
+  history
 }
 
 // The side of the last level that the watch was at.
-fn plain_side(watch: Watch, history: [Outcome]) -> Side {
+fn plain_side(watch: Watch, history: [Point]) -> Side {
   for point in reverse history {
-    reading = watch.terms.sum(term => term.weight * point.counts[term.species])
+    reading = watch.terms.sum(term => term.weight * point.outcome.counts[term.species])
     if reading >= watch.high { return :high }
     if reading <= watch.low { return :low }
   }
@@ -51,12 +115,12 @@ fn plain_side(watch: Watch, history: [Outcome]) -> Side {
   :undecided
 }
 
-fn plain_tally(watch: Watch, history: [Outcome], end: F64) -> Tally {
+fn plain_tally(watch: Watch, history: [Point], end: F64) -> Tally {
   sides = List.filled_by(history.size, at => plain_side(watch, history[..at + 1]))
   var spent = [0.0; 3]
   for at, side in sides {
-    until = if at + 1 < history.size { history[at + 1].last_event_time } else { end }
-    spent[Int(side)] += until - history[at].last_event_time
+    until = if at + 1 < history.size { history[at + 1].time } else { end }
+    spent[Int(side)] += until - history[at].time
   }
 
   var decided = sides.filter(side => side != :undecided)
@@ -70,26 +134,24 @@ fn plain_tally(watch: Watch, history: [Outcome], end: F64) -> Tally {
   }
 }
 
-// Every call of a run that isn't stopped, each with the number of events before it.
-fn plain_calls(setup: Setup, history: [Outcome]) -> List<(Call, Int)> {
-  var samples = List<(F64, List<Size>)>()
-  _ = setup.model.simulate(setup.seed, setup.times, setup.cutoffs, (time, counts) => {
-    samples.push((time, copy counts))
-    :proceed
-  })
-
+// Every call of a run that isn't stopped, each with the number of steps before it.
+fn plain_calls(setup: Setup, history: [Point]) -> List<(Call, Int)> {
+  samples = setup.samples()
   var calls = List<(Call, Int)>()
-  for events, point in history {
+  for steps, point in history {
     for position, watch in setup.watches {
-      left = plain_side(watch, history[..events])
-      entered = plain_side(watch, history[..events + 1])
-      change = Change { time: point.last_event_time, watch: position, left, entered }
-      if events > 0 and left != entered { calls.push(((:change(change), point.counts), events)) }
+      left = plain_side(watch, history[..steps])
+      entered = plain_side(watch, history[..steps + 1])
+      change = Change { time: point.time, watch: position, left, entered }
+      if steps > 0 and left != entered {
+        calls.push(((:change(change), point.outcome.counts), steps))
+      }
     }
 
-    for (time, counts) in samples {
-      if history[1..].count(it => it.last_event_time <= time) == events {
-        calls.push(((:sample(time), counts), events))
+    for sample in samples {
+      if sample.0 is :sample(time) and history[1..].count(it => it.time <= time) == steps {
+        expect sample.1 == point.outcome.counts
+        calls.push((sample, steps))
       }
     }
   }
@@ -97,8 +159,8 @@ fn plain_calls(setup: Setup, history: [Outcome]) -> List<(Call, Int)> {
   calls
 }
 
-fn expect_ending(setup: Setup, run: Recording, history: [Outcome]) {
-  var end = history[history.size - 1].last_event_time
+fn expect_ending(setup: Setup, run: Recording, history: [Point]) {
+  var end = history[history.size - 1].time
   for (occasion, _) in run.calls {
     if occasion is :sample(time) { end = max(end, time) }
   }
@@ -116,22 +178,22 @@ fn expect_ending(setup: Setup, run: Recording, history: [Outcome]) {
 
 fn expect_plain_run(setup: Setup) {
   unwatched = setup.unwatched(setup.cutoffs.max_events)
-  history = List.filled_by(unwatched.events + 1, events => setup.unwatched(events))
+  history = plain_history(setup)
   calls = plain_calls(setup, history)
   whole = setup.run()
   expect whole.calls == calls.map(call => call.0) and whole.ended.outcome == unwatched
   expect_ending(setup, whole, history)
 
-  for at, (_, events) in calls {
+  for at, (_, steps) in calls {
     stopped = setup.run(stop_after: at + 1)
     expect stopped.calls == whole.calls[..at + 1]
-    expect stopped.ended.outcome == Outcome { ..history[events], ending: :stopped }
-    expect_ending(setup, stopped, history[..events + 1])
+    expect stopped.ended.outcome == Outcome { ..history[steps].outcome, ending: :stopped }
+    expect_ending(setup, stopped, history[..steps + 1])
   }
 }
 
 test "the calls and the outcome are the plain model's, wherever the run is stopped" (seed: u64) {
-  expect_plain_run(made_up(seed))
+  expect_plain_run(each(made_up(seed), made_up_with_doses(seed)))
 }
 
 test "the made-up runs have every ending, many flips, and events that change several watches" {
@@ -146,7 +208,7 @@ test "the made-up runs have every ending, many flips, and events that change sev
 }
 
 test "a watch sees the same alone and with one moment as it does among others" (seed: u64) {
-  setup = made_up(seed)
+  setup = each(made_up(seed), made_up_with_doses(seed))
   together = setup.run()
   for position, watch in setup.watches {
     alone = Setup { ..setup, times: setup.times.last_items(1), watches: [watch] }.run()
@@ -158,8 +220,39 @@ test "a watch sees the same alone and with one moment as it does among others" (
 }
 
 test "a change comes between a sample just before its time and one at its time" (seed: u64) {
-  setup = made_up(seed)
+  setup = each(made_up(seed), made_up_with_doses(seed))
   changes = setup.run().changes()
   times = changes.first_items(5).flat_map(change => [change.time.nextafter(0.0), change.time])
   expect_plain_run(Setup { ..setup, times: times.sorted() })
+}
+
+test "the made-up doses often change a watch, and often change how a run ends" {
+  setups = List.filled_by(100, seed => made_up_with_doses(u64(seed)))
+  expect setups.count(setup => {
+    setup.run().changes().any(change => setup.doses.any(dose => dose.time == change.time))
+  }) >= 20
+
+  expect setups.count(setup => {
+    setup.run().ended.outcome.ending != made_up(setup.seed).run().ended.outcome.ending
+  }) >= 10
+}
+
+fn Recording.calls_before(self, end: F64) -> List<Call> {
+  @calls.filter(call => match call.0 {
+    :sample(time) => time < end
+    :change(change) => change.time < end
+  })
+}
+
+test "until its first dose, a run is exactly its undosed twin" (seed: u64) {
+  dosed = made_up_with_doses(seed)
+  first = dosed.doses[0].time
+  expect dosed.run().calls_before(first) == made_up(seed).run().calls_before(first)
+}
+
+test "empty doses between the others change no call and no outcome" (seed: u64) {
+  setup = each(made_up(seed), made_up_with_doses(seed))
+  empty = List.filled_by(50, at => Dose { time: F64(at + 1) / 7.0, species: at % 4, amount: 0 })
+  padded = Setup { ..setup, doses: (setup.doses + empty).sorted_by(dose => dose.time) }.run()
+  expect padded.calls == setup.run().calls and padded.ended.outcome == setup.run().ended.outcome
 }
