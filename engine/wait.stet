@@ -17,7 +17,7 @@ pub type Wait {
 // A true wait always takes some time, but the formula gives none if the length is 0 or the pace is
 // infinite.
 pub fn Wait.new(from: Instant, length: F64, pace: F64) -> Wait {
-  duration = if pace == 0.0 { F64.infinity() } else { max(length / pace, shortest_wait) }
+  duration = if pace > 0.0 { max(length / pace, shortest_wait) } else { F64.infinity() }
   Wait { from, length, pace, end: from.plus(duration) }
 }
 

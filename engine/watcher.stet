@@ -126,8 +126,8 @@ fn add_weights(edit weights: List<Map<Size, i128>>, watch: Watch, position: Size
   }
 }
 
-// Takes in the step that `run` has just taken.
-pub fn Watcher.follow(edit self, run: Trajectory) {
+// Takes in the step that `run` has just taken. It's `inline` so that `run` can stay in registers.
+pub inline fn Watcher.follow(edit self, run: Trajectory) {
   match run.last_step else panic("no step has been taken") {
     :event(fired) => @follow_event(run.network.rules[fired], run.last_event.time)
     :dose(species, change) => @follow_dose(species, change, run.last_dose_time())
