@@ -3,7 +3,8 @@
 A library that plays out chemical reactions one random event at a time, for a Rust program to call.
 Give it a table of reactions, starting counts and a seed, and it calls back with the counts at the
 moments you ask about. It can also watch for a switch to flip, and call back at the very event that
-flips it. It uses Gillespie's direct method, which is exact and has no time step.
+flips it, and give doses and washes at set times. It uses Gillespie's direct method, which is exact
+and has no time step.
 
 ## Try it
 
@@ -73,9 +74,9 @@ DiedOut, last event at 5.41
 | `outcome.ending` | What happened |
 |-|-|
 | `Finished` | Every moment was reported, and reactions could still fire. |
-| `DiedOut` | No reaction can ever fire again. The remaining moments were still reported, so averages stay fair. `last_event_time` says when it died. |
+| `DiedOut` | No reaction can ever fire again. The remaining moments were still reported, so averages stay fair. `last_event_time` says when it died, unless a wash killed it. |
 | `Stopped` | The callback stopped the run. |
-| `RanAway(why)` | The next event would have passed your `max_count` or `max_events`, or the rates overflowed a float. Moments that weren't reached weren't reported. |
+| `RanAway(why)` | The next event or dose would have passed your `max_count` or `max_events`, or the rates overflowed a float. Moments that weren't reached weren't reported. |
 
 This callback only runs at your moments, so it's the cutoffs that end a system that explodes between
 two of them. Counts and cutoffs can be up to 2^56.
@@ -143,6 +144,59 @@ at 2: 0 on
 An event only visits the watches that list a species whose count it changed, and memory doesn't grow
 with the number of flips. A run of 150 million flips took 22 seconds and under 3 MB. Each call of the
 callback copies all the counts.
+
+## Give a dose or a wash
+
+`simulate_dosing` runs as `simulate_watching` does, and also takes a list of doses. For a run that
+isn't watched, give it no watches. This is `cargo run --example pulse`:
+
+```rust
+use stet_kinetics::{Control, Cutoffs, Dose, Model, Occasion, Reaction, Term, Watch};
+
+const SINGLE: usize = 0;
+const PAIR: usize = 1;
+
+fn main() -> Result<(), Box<dyn std::error::Error>> {
+    let pairing = Reaction { reactants: vec![SINGLE, SINGLE], products: vec![PAIR], rate: 0.1 };
+    let model = Model::new(&[pairing], &[7, 0])?;
+    let cutoffs = Cutoffs { max_count: 1_000, max_events: 1_000_000 };
+    let plenty = Watch { terms: vec![Term { species: PAIR, weight: 1 }], low: 0, high: 5 };
+    let pulse = [
+        Dose { time: 1.0, species: PAIR, amount: 10 },
+        Dose { time: 3.0, species: PAIR, amount: -100 },
+    ];
+
+    model.simulate_dosing(1, &[1.0, 100.0], &cutoffs, &[plenty], &pulse, |occasion, counts| {
+        match occasion {
+            Occasion::Sample(time) => println!("at {time}: {} paired", counts[PAIR]),
+            Occasion::Change(change) => println!("at {}: {:?}", change.time, change.entered),
+        }
+        Ok(Control::Proceed)
+    })?;
+    Ok(())
+}
+```
+
+```text
+at 1: High
+at 1: 11 paired
+at 3: Low
+at 100: 1 paired
+```
+
+- **A dose** adds its `amount` to a count at its `time`. A negative amount washes out that many, or
+  all there are if that's fewer.
+- **It comes** after any event at or before its time, and before a sample at that time. Doses at one
+  time are given one by one, in the list's order. Those after the last moment aren't given.
+- **It isn't an event, and uses up no random number.** Until its first dose, a run is exactly the
+  undosed one with that seed, and afterward its events still take the same random numbers. If a dose
+  doubles the total of the rates, the rest of the wait for the next event is halved, which keeps the
+  odds exact. A dose can revive a system that had died out.
+- **Watches** follow a dose as they do an event, and its changes have its time. A stop at one ends the
+  run just after that dose. The time watched reaches at least to the last dose given.
+- **A dose that would pass `max_count`** isn't given, and the run has run away with that species.
+- **A dose is refused** if it names an unknown species, if its time isn't finite and above 0, or if
+  it's earlier than the dose before it. The run and the watches are checked first.
 
 ## What's proved
 

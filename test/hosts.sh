@@ -18,6 +18,11 @@ at 1.21: High
 at 1.50: Low
 at 2: 0 on
 2 flips, high for 0.28"
+test "$(cargo run --offline --quiet --release --example pulse)" = "\
+at 1: High
+at 1: 11 paired
+at 3: Low
+at 100: 1 paired"
 
 cargo run --offline --quiet --release ../../dist/switch.svg >../../dist/switch.txt
 grep -q "cells that flipped" ../../dist/switch.txt
@@ -26,5 +31,5 @@ grep -q "Percent of 500 cells" ../../dist/switch.svg
 # README.md has to show what the experiment prints, and the examples as they are.
 cd ../..
 sed -n '/^    500 cells/,/^ *160 /p' README.md | cut -c5- | diff - dist/switch.txt
-cat hosts/rust/examples/pairing.rs hosts/rust/examples/flicker.rs >dist/examples.txt
+(cd hosts/rust/examples && cat pairing.rs flicker.rs pulse.rs) >dist/examples.txt
 sed -n '/^```rust$/,/^```$/p' README.md | grep -v '^```' | diff - dist/examples.txt
