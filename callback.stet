@@ -105,3 +105,30 @@ fn count_calls(
     if seen.size > stop_at { :stop } else { :proceed }
   })
 }
+
+// The same goes for a run with doses.
+fn count_dosed_calls(
+  model: Model,
+  seed: u64,
+  times: [F64],
+  cutoffs: Cutoffs,
+  watches: [Watch],
+  doses: [Dose],
+  stop_at: Size,
+  edit seen: List<Occasion>,
+) -> WatchedOutcome fails BadRun | BadWatch | BadDose {
+  require seen.is_empty()
+  claim seen.size <= stop_at + 1
+  claim if succeeds {
+    (result.outcome.ending is :stopped) == (seen.size == stop_at + 1)
+  }
+
+  claim terminates
+
+  model.simulate_dosing(seed, times, cutoffs, watches, doses, (occasion, _) => {
+    invariant seen.size <= stop_at
+
+    seen.push(occasion)
+    if seen.size > stop_at { :stop } else { :proceed }
+  })
+}

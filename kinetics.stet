@@ -277,6 +277,8 @@ export fn Model.simulate_watching(
   }
 
   // The outcome is a point in that same history.
+  claim if succeeds { Trajectory(@network, @start, seed) returns _ }
+  claim if succeeds { steps_taken() == result.outcome.events }
   claim if succeeds {
     first.after(result.outcome.events) is some(end)
       and result.outcome.counts == end.counts
@@ -291,7 +293,7 @@ export fn Model.simulate_watching(
       reported < times.size
         and first.runs_away(times[reported], result.outcome.events, why, cutoffs)
     } else if report_change returned :stop {
-      reported < times.size and first.has_events_by(result.outcome.events, times[reported])
+      reported < times.size and first.has_steps_by(result.outcome.events, times[reported])
     } else if reported == 0 {
       result.outcome.events == 0
     } else {
@@ -413,11 +415,154 @@ export fn Model.simulate_dosing(
 ) -> WatchedOutcome fails BadRun | BadWatch | BadDose {
   spec first = Trajectory(@network, @start, seed, doses)
 
-  check_times(times)
-  if @start.find_where(count => count > cutoffs.max_count) is some(species) {
-    fail BadRun.starts_above_max_count(species)
+  // A moment shows the seed's one history, with every step up to that moment and none after it.
+  claim before report(time, counts, _) {
+    any steps in 0..=cutoffs.max_events + doses.size { first.shows(time, steps, counts) }
   }
 
+  // Nothing happens in no time. Time 0 has the starting counts, and no run is given up before it.
+  claim before report(time, counts, _) { time > 0.0 or counts == @start }
+  claim if succeeds and result.outcome.ending is :ran_away(_) {
+    report.calls.size < times.size and times[report.calls.size] > 0.0
+  }
+
+  // The outcome is a point in that same history.
+  claim if succeeds { Trajectory(@network, @start, seed, doses) returns _ }
+  claim if succeeds {
+    first.after(steps_taken()) is some(end)
+      and result.outcome.counts == end.counts
+      and result.outcome.events == end.events
+      and identical(result.outcome.last_event_time, end.last_event.time)
+  }
+
+  // `simulate` needs this in a form that doesn't ask about calls, as `steps_taken` does.
+  claim if succeeds and doses.is_empty() {
+    first.after(result.outcome.events) is some(end)
+      and result.outcome.counts == end.counts
+      and identical(result.outcome.last_event_time, end.last_event.time)
+  }
+
+  // That's the last moment that was reported, unless the run was given up or stopped before the
+  // next.
+  claim if succeeds {
+    reported = report.calls.size
+    if result.outcome.ending is :ran_away(why) {
+      reported < times.size and first.runs_away(times[reported], steps_taken(), why, cutoffs)
+    } else if report_change returned :stop {
+      reported < times.size and first.has_steps_by(steps_taken(), times[reported])
+    } else if reported == 0 {
+      steps_taken() == 0
+    } else {
+      first.shows(times[reported - 1], steps_taken(), result.outcome.counts)
+        and last report(_, counts, _) returned _
+        and counts == result.outcome.counts
+    }
+  }
+
+  // The counts at a moment are those of a run that went straight there, whatever else was sampled.
+  claim before report(time, counts, _) {
+    advanced(first, time, cutoffs) is some((straight, none)) and counts == straight.counts
+  }
+
+  // The callback gets the moments in order, and isn't called again once it has said to stop.
+  claim before report(time, _, _) {
+    report.calls.size < times.size and time == times[report.calls.size] and not was_stopped()
+  }
+
+  claim if succeeds { (result.outcome.ending is :stopped) == was_stopped() }
+  claim if succeeds and result.outcome.ending is :finished | :died_out {
+    report.calls.size == times.size
+      and (result.outcome.ending is :died_out) == @network.is_dead(result.outcome.counts)
+  }
+
+  claim if succeeds {
+    result.outcome.events <= cutoffs.max_events
+      and result.outcome.counts.all(count => count <= cutoffs.max_count)
+  }
+
+  // A species is only blamed if a dose, or a reaction that can fire, would take it above
+  // `max_count`.
+  claim if succeeds and result.outcome.ending is :ran_away(:too_many_molecules(species)) {
+    (any dose in doses {
+      dose.overgrows(species, result.outcome.counts, cutoffs.max_count)
+    })
+      or any rule in @network.rules {
+        rule.reaction.can_fire(result.outcome.counts)
+          and rule.reaction.overgrows(species, result.outcome.counts, cutoffs.max_count)
+      }
+  }
+
+  claim if succeeds and result.outcome.ending is :ran_away(:too_many_events) {
+    (result.outcome.events == cutoffs.max_events and not @network.is_dead(result.outcome.counts))
+      or (not doses.is_empty() and steps_taken() == 1 << 56)
+  }
+
+  // The nth change that's reported is the history's nth, with its step's time and counts. So none
+  // is made up, repeated, skipped or out of order.
+  claim before report_change(change, counts, _) {
+    is_nth_change(change, counts, report_change.calls.size, first, watches)
+  }
+
+  claim before report_change(change, _, _) {
+    report.calls.size < times.size and change.time <= times[report.calls.size] and not was_stopped()
+  }
+
+  // A sample comes after the changes of all the steps that it includes, and before any other.
+  claim before report(time, counts, _) {
+    any steps in 0..=cutoffs.max_events + doses.size {
+      first.shows(time, steps, counts)
+        and report_change.calls.size == changes_by(first, watches, steps)
+    }
+  }
+
+  // Every change is reported, unless the run is stopped at one. Then that one's step is the last.
+  claim if succeeds {
+    all_changes = changes_by(first, watches, steps_taken())
+    if report_change returned :stop {
+      changes_by(first, watches, steps_taken() - 1) < report_change.calls.size <= all_changes
+    } else {
+      report_change.calls.size == all_changes
+    }
+  }
+
+  claim if watches.is_empty() { report_change never called }
+
+  // The sides, flips and times are the history's, up to the end of the time watched.
+  claim if succeeds {
+    result.tallies.size == watches.size and every position, tally in result.tallies {
+      is_tally(tally, first, watches[position], steps_taken(), result.time_watched)
+    }
+  }
+
+  claim if succeeds {
+    reported = report.calls.size
+    given = steps_taken() - result.outcome.events
+    undosed = max(result.outcome.last_event_time, times.get(reported - 1) else 0.0)
+    reported <= times.size
+      and 0 <= given <= doses.size
+      and identical(
+        result.time_watched,
+        if given == 0 { undosed } else { max(undosed, doses[given - 1].time) },
+      )
+  }
+
+  // The run's own faults are looked for first, and then the watches'. A refusal comes before any
+  // callback.
+  spec is_bad_run = not are_moments(times) or @start.any(count => count > cutoffs.max_count)
+  spec are_watches = every watch in watches { watch.is_valid(@start.size, cutoffs.max_count) }
+  claim succeeds == (not is_bad_run and are_watches and are_doses(doses, @start.size))
+  claim if fails BadRun(problem) { is_bad_run and problem.is_true_of(times, @start, cutoffs) }
+  claim if fails BadWatch(problem) {
+    not is_bad_run and problem.is_first_in(watches, @start.size, cutoffs.max_count)
+  }
+
+  claim if fails BadDose(problem) {
+    not is_bad_run and are_watches and problem.is_first_in(doses, @start.size)
+  }
+
+  claim if fails { report never called and report_change never called }
+
+  check_run(times, @start, cutoffs)
   check_watches(watches, @start.size, cutoffs.max_count)
   check_doses(doses, @start.size)
 
@@ -434,14 +579,14 @@ export fn Model.simulate_dosing(
 
     invariant report.calls.size == at and not was_stopped()
     invariant identical(run.network, @network) and run.is_within(cutoffs)
-    invariant identical(first.after(run.events), some(run))
+    invariant identical(first.after(run.steps()), some(run))
     invariant identical(last_moment, if at == 0 { 0.0 } else { times[at - 1] })
-    invariant is_up_to_date(watcher, watches, cutoffs, first, run.events)
-    invariant report_change.calls.size == changes_by(first, watches, run.events)
+    invariant is_up_to_date(watcher, watches, cutoffs, first, run.steps())
+    invariant report_change.calls.size == changes_by(first, watches, run.steps())
 
     // The run is where the history was at the last moment, and that's what was reported.
     invariant if at > 0 {
-      first.shows(times[at - 1], run.events, run.counts)
+      first.shows(times[at - 1], run.steps(), run.counts)
         and last report(_, counts, _) returned _
         and counts == run.counts
     }
@@ -450,10 +595,10 @@ export fn Model.simulate_dosing(
     while run.is_due(time) {
       invariant first.passes(run, time, cutoffs) and identical(run.network, @network)
       invariant time > 0.0 or identical(run, first)
-      invariant is_up_to_date(watcher, watches, cutoffs, first, run.events)
-      invariant report_change.calls.size == changes_by(first, watches, run.events)
+      invariant is_up_to_date(watcher, watches, cutoffs, first, run.steps())
+      invariant report_change.calls.size == changes_by(first, watches, run.steps())
       invariant not was_stopped()
-      decreases cutoffs.max_events - run.events
+      decreases run.steps_left(cutoffs)
 
       proof stepping_follows_the_history(first, run, time, cutoffs)
       if run.step(cutoffs) is some(runaway) {
@@ -464,11 +609,11 @@ export fn Model.simulate_dosing(
       if watches.is_empty() { continue }
 
       spec before = watcher
-      proof watcher_is_ready(watcher, first, run.events - 1)
+      proof watcher_is_ready(watcher, first, run.steps() - 1)
       watcher.follow(run)
-      proof watcher_keeps_up(before, watcher, first, run.events)
+      proof watcher_keeps_up(before, watcher, first, run.steps())
       for done, change in watcher.changes {
-        invariant report_change.calls.size == changes_by(first, watches, run.events - 1) + done
+        invariant report_change.calls.size == changes_by(first, watches, run.steps() - 1) + done
         invariant not was_stopped()
 
         if report_change(change, run.counts, observe) is :stop {
@@ -477,6 +622,8 @@ export fn Model.simulate_dosing(
       }
     }
 
+    spec taken = run.steps()
+    prove taken <= cutoffs.max_events + doses.size and first.shows(time, taken, run.counts)
     last_moment = time
     if report(time, run.counts, observe) is :stop {
       return outcome(run, watcher, last_moment, :stopped)
@@ -502,7 +649,8 @@ fn report_change(
 
 fn outcome(run: Trajectory, watcher: Watcher, last_moment: F64, ending: Ending) -> WatchedOutcome {
   last_event_time = run.last_event.time
-  time_watched = max(max(last_event_time, last_moment), run.last_dose_time())
+  var time_watched = max(last_event_time, last_moment)
+  if run.given > 0 { time_watched = max(time_watched, run.last_dose_time()) }
   WatchedOutcome {
     outcome: Outcome { ending, counts: run.counts, events: run.events, last_event_time },
     time_watched,
@@ -512,7 +660,12 @@ fn outcome(run: Trajectory, watcher: Watcher, last_moment: F64, ending: Ending) 
 
 spec fn was_stopped() -> Bool { report returned :stop or report_change returned :stop }
 
-// The history has `n` changes before this one, and these are the counts just after its event.
+// How many events and doses a run had when it ended. Its outcome only counts the events.
+spec fn steps_taken() -> Int {
+  if last outcome(run, _, _, _) returned _ { run.steps() } else { 0 }
+}
+
+// The history has `n` changes before this one, and these are the counts just after its step.
 spec fn is_nth_change(
   change: Change,
   counts: [Size],
@@ -522,9 +675,9 @@ spec fn is_nth_change(
 ) -> Bool {
   opaque
 
-  any event in 1..=1 << 56 {
-    is_change(change, first, watches, event, n)
-      and first.after(event) is some(there)
+  any step in 1..=1 << 56 {
+    is_change(change, first, watches, step, n)
+      and first.after(step) is some(there)
       and counts == there.counts
   }
 }
@@ -534,11 +687,11 @@ spec fn is_up_to_date(
   watches: [Watch],
   cutoffs: Cutoffs,
   first: Trajectory,
-  events: Int,
+  steps: Int,
 ) -> Bool {
   identical(watcher.watches, watches)
     and watcher.max_count == cutoffs.max_count
-    and (watches.is_empty() or watcher.is_after(first, events))
+    and (watches.is_empty() or watcher.is_after(first, steps))
 }
 
 spec fn are_moments(times: [F64]) -> Bool {
@@ -572,12 +725,45 @@ spec fn BadWatch.is_first_in(self, watches: [Watch], species_count: Int, max_cou
     }
 }
 
-fn check_times(times: [F64]) fails BadRun {
-  claim succeeds == are_moments(times)
+spec fn is_sound_dose(doses: [Dose], at: Int, species_count: Int) -> Bool {
+  dose = doses.get(at) else return false
+  dose.species < species_count
+    and 0.0 < dose.time < F64.infinity()
+    and (at == 0 or doses[at - 1].time <= dose.time)
+}
+
+spec fn are_doses(doses: [Dose], species_count: Int) -> Bool {
+  every at in 0..doses.size { is_sound_dose(doses, at, species_count) }
+}
+
+// This is the first fault of the first dose that has one.
+spec fn BadDose.is_first_in(self, doses: [Dose], species_count: Int) -> Bool {
+  index = match self {
+    :unknown_species(at) | :bad_time(at) | :time_out_of_order(at) => at
+  }
+
+  dose = doses.get(index) else return false
+  is_known = dose.species < species_count
+  is_timely = 0.0 < dose.time < F64.infinity()
+  (every at in 0..index { is_sound_dose(doses, at, species_count) }) and match self {
+    :unknown_species(_) => not is_known
+    :bad_time(_) => is_known and not is_timely
+    :time_out_of_order(_) =>
+      is_known and is_timely and index > 0 and dose.time < doses[index - 1].time
+  }
+}
+
+fn check_run(times: [F64], start: [Size], cutoffs: Cutoffs) fails BadRun {
+  claim fails == (not are_moments(times) or start.any(count => count > cutoffs.max_count))
+  claim if fails problem { problem.is_true_of(times, start, cutoffs) }
 
   for index, time in times {
     if not is_nonnegative(time) { fail :bad_time(index) }
     if index > 0 and time < times[index - 1] { fail :time_out_of_order(index) }
+  }
+
+  if start.find_where(count => count > cutoffs.max_count) is some(species) {
+    fail :starts_above_max_count(species)
   }
 }
 
@@ -593,6 +779,9 @@ fn check_watches(watches: [Watch], species_count: Size, max_count: Size) fails B
 }
 
 fn check_doses(doses: [Dose], species_count: Size) fails BadDose {
+  claim succeeds == are_doses(doses, species_count)
+  claim if fails problem { problem.is_first_in(doses, species_count) }
+
   for index, dose in doses {
     if dose.species >= species_count { fail :unknown_species(index) }
     if not (dose.time.is_finite() and dose.time > 0.0) { fail :bad_time(index) }

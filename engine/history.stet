@@ -27,6 +27,8 @@ spec fn Trajectory.is_scheduled_by(self, rng: random.Rng) -> Bool {
 
 // The next event comes when the propensities have used up this length, starting at `from`.
 spec fn Trajectory.waits(self, from: Instant, length: F64) -> Bool {
+  opaque
+
   total = @propensities.total()
   identical(@wait.from, from)
     and identical(@wait.length, length)
@@ -34,8 +36,90 @@ spec fn Trajectory.waits(self, from: Instant, length: F64) -> Bool {
     and (@network.is_dead(@counts) or identical(@wait.end, from.plus(max(length / total, 5e-324))))
 }
 
-// What `why` says of the next event is so.
+// The wait is what's left of `wait` after a dose at `time`, or all of it if the total is as it was.
+spec fn Trajectory.goes_on_with(self, wait: Wait, time: F64) -> Bool {
+  if @propensities.total() == wait.pace { return identical(@wait, wait) }
+
+  elapsed = wait.from.until(time)
+  @waits(
+    Instant.at(time),
+    if elapsed == 0.0 { wait.length } else { wait.length - elapsed * wait.pace },
+  )
+}
+
+spec fn Trajectory.has_event_by(self, time: F64) -> Bool {
+  not @network.is_dead(@counts) and @wait.end.time <= time
+}
+
+// The dose that's the next step. It's the next in the list, unless an event comes by its time.
+spec fn Trajectory.next_dose(self) -> Dose? {
+  if @given < @doses.size and not @has_event_by(@doses[@given].time) {
+    @doses[@given]
+  } else {
+    none
+  }
+}
+
+// This is one step after `before`, and molecules came and went only as its dose or a reaction says.
+spec fn Trajectory.follows(self, before: Trajectory) -> Bool {
+  if before.next_dose() is some(dose) { return @follows_by_dose(before, dose) }
+
+  @events == before.events + 1
+    and @given == before.given
+    and identical(@last_event, before.wait.end)
+    and identical(@last_step_time(), @last_event.time)
+    and any rule in @network.rules { rule.reaction.turns(before.counts, @counts) }
+}
+
+spec fn Trajectory.follows_by_dose(self, before: Trajectory, dose: Dose) -> Bool {
+  dose.turns(before.counts, @counts)
+    and @given == before.given + 1
+    and identical(@last_step_time(), dose.time)
+    and @events == before.events
+    and identical(@last_event, before.last_event)
+    and identical(@rng, before.rng)
+}
+
+// `last_step` says how these counts came from `before`.
+pub spec fn Trajectory.records_step_from(self, before: [Size]) -> Bool {
+  opaque
+
+  step = @last_step else return false
+  match step {
+    :event(fired) =>
+      fired < @network.rules.size and @network.rules[fired].reaction.turns(before, @counts)
+    :dose(dosed, change) => dosed < before.size == @counts.size and every species, count in before {
+      @counts[species] == if species == dosed { count + change } else { count }
+    }
+  }
+}
+
+spec fn Trajectory.stands_as(self, before: Trajectory) -> Bool {
+  @counts == before.counts
+    and @events == before.events
+    and @given == before.given
+    and identical(@last_event, before.last_event)
+    and identical(@wait, before.wait)
+}
+
+// What `why` says of the next step is so.
 pub spec fn Trajectory.must_give_up(self, why: Runaway, cutoffs: Cutoffs) -> Bool {
+  if @next_dose() is some(dose) {
+    @must_withhold(dose, why, cutoffs)
+  } else {
+    @must_not_fire(why, cutoffs)
+  }
+}
+
+spec fn Trajectory.must_withhold(self, dose: Dose, why: Runaway, cutoffs: Cutoffs) -> Bool {
+  match why {
+    :too_many_molecules(species) => dose.overgrows(species, @counts, cutoffs.max_count)
+    :too_many_events => @steps() == 1 << 56
+    :too_fast => false
+  }
+}
+
+spec fn Trajectory.must_not_fire(self, why: Runaway, cutoffs: Cutoffs) -> Bool {
   claim if result and why is :too_many_molecules(species) {
     any rule in @network.rules {
       rule.reaction.can_fire(@counts)
@@ -46,80 +130,83 @@ pub spec fn Trajectory.must_give_up(self, why: Runaway, cutoffs: Cutoffs) -> Boo
   match why {
     :too_many_molecules(species) =>
       @next_reaction() is some(reaction) and reaction.overgrows(species, @counts, cutoffs.max_count)
-    :too_many_events => @events == cutoffs.max_events
+    :too_many_events => @events == cutoffs.max_events or @steps() == 1 << 56
     :too_fast => @propensities.total() == F64.infinity()
   }
 }
 
 const no_cutoffs = Cutoffs { max_count: 1 << 56, max_events: 1 << 56 }
 
-// The history itself: where a trajectory is after so many events, or none if it has fewer. No
+// The history itself: where a trajectory is after so many steps, or none if it has fewer. No
 // moment or cutoff comes into it.
-pub spec fn Trajectory.after(self, events: Int) -> Trajectory? {
+pub spec fn Trajectory.after(self, steps: Int) -> Trajectory? {
   claim if result is some(there) {
-    identical(there.network, @network) and there.events == @events + max(events, 0)
+    identical(there.network, @network)
+      and identical(there.doses, @doses)
+      and there.steps() == @steps() + max(steps, 0)
   }
 
-  decreases events
+  decreases steps
 
-  if events <= 0 { return self }
-  (next, runaway) = try stepped(try @after(events - 1), no_cutoffs)
+  if steps <= 0 { return self }
+  (next, runaway) = try stepped(try @after(steps - 1), no_cutoffs)
   if runaway is none { next } else { none }
 }
 
-pub spec fn Trajectory.counts_after(self, events: Int) -> [Size] {
-  if @after(events) is some(there) { there.counts } else { [] }
+pub spec fn Trajectory.counts_after(self, steps: Int) -> [Size] {
+  if @after(steps) is some(there) { there.counts } else { [] }
 }
 
-pub spec fn Trajectory.time_after(self, events: Int) -> F64 {
-  if @after(events) is some(there) { there.last_event.time } else { F64.infinity() }
+pub spec fn Trajectory.time_after(self, steps: Int) -> F64 {
+  if @after(steps) is some(there) { there.last_step_time() } else { F64.infinity() }
 }
 
-pub proof fn history_follows_the_table(first: Trajectory, events: Int) {
-  require events >= 1
-  claim if first.after(events) is some(next) {
-    first.after(events - 1) is some(previous)
-      and identical(next.last_event, previous.wait.end)
-      and any rule in first.network.rules { rule.reaction.turns(previous.counts, next.counts) }
+pub proof fn history_follows_the_table(first: Trajectory, steps: Int) {
+  require steps >= 1
+  claim if first.after(steps) is some(next) {
+    first.after(steps - 1) is some(previous) and next.follows(previous)
   }
 }
 
-// The history has this many events, and none of them is later than `time`.
-pub spec fn Trajectory.has_events_by(self, events: Int, time: F64) -> Bool {
-  every event in 1..=events {
-    @after(event) is some(there) and there.last_event.time <= time
+// The history has this many steps, and none of them is later than `time`.
+pub spec fn Trajectory.has_steps_by(self, steps: Int, time: F64) -> Bool {
+  every step in 1..=steps {
+    @after(step) is some(there) and there.last_step_time() <= time
   }
 }
 
 pub spec fn Trajectory.has_another_by(self, time: F64) -> Bool {
-  not @network.is_dead(@counts) and @wait.end.time <= time
+  @has_event_by(time) or (@given < @doses.size and @doses[@given].time <= time)
 }
 
-// These are the counts at `time`, with every event up to it and none that's later.
-pub spec fn Trajectory.shows(self, time: F64, events: Int, counts: [Size]) -> Bool {
-  @has_events_by(events, time)
-    and @after(events) is some(there)
+// These are the counts at `time`, with every step up to it and none that's later.
+pub spec fn Trajectory.shows(self, time: F64, steps: Int, counts: [Size]) -> Bool {
+  opaque
+
+  @has_steps_by(steps, time)
+    and @after(steps) is some(there)
     and there.counts == counts
     and not there.has_another_by(time)
 }
 
-// `run` has the counts and the last event's time that the history has after as many events.
+// `run` has the counts, events and last event's time that the history has after as many steps.
 pub spec fn Trajectory.leads_to(self, run: Trajectory) -> Bool {
-  @after(run.events) is some(there)
+  @after(run.steps()) is some(there)
     and there.counts == run.counts
+    and there.events == run.events
     and identical(there.last_event.time, run.last_event.time)
 }
 
-// The event after these was due by `time`, and couldn't fire for this reason.
+// The step after these was due by `time`, and couldn't be taken for this reason.
 pub spec fn Trajectory.runs_away(
   self,
   time: F64,
-  events: Int,
+  steps: Int,
   why: Runaway,
   cutoffs: Cutoffs,
 ) -> Bool {
-  @has_events_by(events, time)
-    and @after(events) is some(there)
+  @has_steps_by(steps, time)
+    and @after(steps) is some(there)
     and there.has_another_by(time)
     and there.must_give_up(why, cutoffs)
 }
@@ -130,21 +217,21 @@ pub proof fn advancing_follows_the_history(
   time: F64,
   cutoffs: Cutoffs,
 ) {
-  require from.is_within(cutoffs), identical(first.after(from.events), some(from))
-  require first.has_events_by(from.events, time)
+  require from.is_within(cutoffs), identical(first.after(from.steps()), some(from))
+  require first.has_steps_by(from.steps(), time)
   claim if advanced(from, time, cutoffs) is some((run, runaway)) {
     first.leads_to(run)
       and if runaway is some(why) {
-        first.runs_away(time, run.events, why, cutoffs)
+        first.runs_away(time, run.steps(), why, cutoffs)
       } else {
-        first.shows(time, run.events, run.counts)
+        first.shows(time, run.steps(), run.counts)
       }
   }
 
-  decreases cutoffs.max_events - from.events
+  decreases from.steps_left(cutoffs)
 
   if from.is_due(time) and stepped(from, cutoffs) is some((next, none)) {
-    cutoffs_change_no_event(from, cutoffs)
+    cutoffs_change_no_step(from, cutoffs)
     advancing_follows_the_history(first, next, time, cutoffs)
   }
 }
@@ -152,8 +239,8 @@ pub proof fn advancing_follows_the_history(
 // `run` is a point in the history that a run to `time` passes through.
 pub spec fn Trajectory.passes(self, run: Trajectory, time: F64, cutoffs: Cutoffs) -> Bool {
   run.is_within(cutoffs)
-    and identical(@after(run.events), some(run))
-    and @has_events_by(run.events, time)
+    and identical(@after(run.steps()), some(run))
+    and @has_steps_by(run.steps(), time)
     and identical(advanced(run, time, cutoffs), advanced(self, time, cutoffs))
 }
 
@@ -166,16 +253,16 @@ pub proof fn stepping_follows_the_history(
   require first.passes(from, time, cutoffs), from.is_due(time)
   claim if stepped(from, cutoffs) is some((next, runaway)) {
     if runaway is some(why) {
-      first.leads_to(next) and first.runs_away(time, next.events, why, cutoffs)
+      first.leads_to(next) and first.runs_away(time, next.steps(), why, cutoffs)
     } else {
       first.passes(next, time, cutoffs)
     }
   }
 
-  cutoffs_change_no_event(from, cutoffs)
+  cutoffs_change_no_step(from, cutoffs)
 }
 
-proof fn cutoffs_change_no_event(from: Trajectory, cutoffs: Cutoffs) {
+proof fn cutoffs_change_no_step(from: Trajectory, cutoffs: Cutoffs) {
   require from.is_within(cutoffs)
   claim if stepped(from, cutoffs) is some((next, none)) {
     identical(stepped(from, no_cutoffs), some((next, none)))

@@ -1,6 +1,6 @@
 // One random history of a network, by Gillespie's direct method.
 
-part history
+part history, dosed_history
 
 import hint
 import random
@@ -55,7 +55,8 @@ pub type Trajectory {
 }
   claim @counts.size == @network.readers.size and @propensities.size == @network.rules.size
   claim every index in 0..@propensities.size { is_current(@network, @propensities, @counts, index) }
-  claim every dose in @doses { dose.species < @counts.size }
+  claim @wait.pace == @propensities.total()
+  claim every dose in @doses { dose.species < @counts.size and dose.time > 0.0 }
   claim @given <= @doses.size and @events + @given <= 1 << 56
 
 // A reaction's weight is the propensity that the counts give it. So it has a chance of coming next
@@ -79,9 +80,8 @@ pub fn Trajectory.new(
   claim result.last_event.time == 0.0 and result.is_scheduled_by(random.new(seed))
   claim not result.has_another_by(0.0)
 
-  var propensities = SumTree(network.rules.size), rng = random.new(seed)
-  for index, rule in network.rules { propensities.set(index, rule.propensity(counts)) }
-
+  var rng = random.new(seed)
+  propensities = all_propensities(network, counts)
   last_event = Instant.start()
   wait = draw_wait(edit rng, last_event, propensities.total())
   Trajectory {
@@ -98,6 +98,17 @@ pub fn Trajectory.new(
   }
 }
 
+fn all_propensities(network: Network, counts: [Size]) -> SumTree {
+  proved require counts.size == network.readers.size
+  claim result.size == network.rules.size
+  claim every index in 0..result.size { is_current(network, result, counts, index) }
+
+  var propensities = SumTree(network.rules.size)
+  for index, rule in network.rules { propensities.set(index, rule.propensity(counts)) }
+
+  propensities
+}
+
 // Returns true if no reaction can ever fire again, unless a dose revives it.
 pub fn Trajectory.has_died_out(self) -> Bool {
   claim result == @network.is_dead(@counts)
@@ -106,6 +117,11 @@ pub fn Trajectory.has_died_out(self) -> Bool {
 }
 
 pub fn Trajectory.steps(self) -> Size { @events + @given }
+
+// The most steps that a run could still take.
+pub spec fn Trajectory.steps_left(self, cutoffs: Cutoffs) -> Int {
+  max(cutoffs.max_events - @events, 0) + @doses.size - @given
+}
 
 pub fn Trajectory.last_dose_time(self) -> F64 {
   if @given == 0 { 0.0 } else { @doses[@given - 1].time }
@@ -129,22 +145,24 @@ pub fn Trajectory.is_due(self, time: F64) -> Bool {
 }
 
 fn Trajectory.is_event_due(self, time: F64) -> Bool {
+  claim result == @has_event_by(time)
+
   not @has_died_out() and @wait.end.time <= time
 }
 
 // This is `step` in a form that claims can call.
 fn stepped(trajectory: Trajectory, cutoffs: Cutoffs) -> (Trajectory, Runaway?)? {
-  if trajectory.has_died_out() { return none }
+  if trajectory.has_died_out() and trajectory.given == trajectory.doses.size { return none }
 
   var next = copy trajectory
   runaway = next.step(cutoffs)
   (next, runaway)
 }
 
-// Where a trajectory is after every event up to and including `time`, or else why it can't get
+// Where a trajectory is after every step up to and including `time`, or else why it can't get
 // there.
 pub spec fn advanced(from: Trajectory, time: F64, cutoffs: Cutoffs) -> (Trajectory, Runaway?)? {
-  decreases cutoffs.max_events - from.events
+  decreases from.steps_left(cutoffs)
 
   if not from.is_due(time) { return (from, none) }
   (next, runaway) = try stepped(from, cutoffs)
@@ -158,7 +176,7 @@ pub proof fn pausing_changes_nothing(from: Trajectory, pause: F64, time: F64, cu
     identical(advanced(paused, time, cutoffs), advanced(from, time, cutoffs))
   }
 
-  decreases cutoffs.max_events - from.events
+  decreases from.steps_left(cutoffs)
 
   if from.is_due(pause) and stepped(from, cutoffs) is some((next, none)) {
     pausing_changes_nothing(next, pause, time, cutoffs)
@@ -169,6 +187,16 @@ pub proof fn pausing_changes_nothing(from: Trajectory, pause: F64, time: F64, cu
 // because a small model otherwise runs some 6% slower. The hints here and in `is_due` save as much.
 pub inline fn Trajectory.step(edit self, cutoffs: Cutoffs) -> Runaway? {
   proved require not @has_died_out() or @given < @doses.size
+  claim if result is none {
+    @follows(old self) and @records_step_from(old @counts)
+  } else {
+    @stands_as(old self)
+  }
+
+  claim if (old self).is_within(cutoffs) { @is_within(cutoffs) }
+  claim if (old self).is_within(cutoffs) and result is some(why) {
+    (old self).must_give_up(why, cutoffs)
+  }
 
   if @given < @doses.size and not @is_event_due(@doses[@given].time) {
     hint.cold_path()
@@ -184,13 +212,25 @@ fn Trajectory.is_out_of_steps(self) -> Bool { @events + @given == Size.largest()
 fn Trajectory.give_dose(edit self, cutoffs: Cutoffs) -> Runaway? {
   proved require @given < @doses.size
 
+  spec dose = (old @doses)[old @given]
+
+  // A dose changes its own count as it says. It isn't an event, and takes no random number.
+  claim if result is none {
+    @follows_by_dose(old self, dose) and @records_step_from(old @counts)
+  } else {
+    @stands_as(old self)
+  }
+
+  claim if result is none { @goes_on_with(old @wait, dose.time) }
+  claim if (old self).is_within(cutoffs) { @is_within(cutoffs) }
+  claim if result is some(why) { (old self).must_withhold(dose, why, cutoffs) }
+
   Dose { time, species, amount } = @doses[@given]
   if amount > cutoffs.max_count - @counts[species] { return :too_many_molecules(species) }
   if @is_out_of_steps() { return :too_many_events }
 
   change = max(amount, -@counts[species])
-  @counts[species] += change
-  refresh_readers(@network, species, @counts, edit @propensities)
+  add_molecules(@network, species, change, edit @counts, edit @propensities)
   @given += 1
   @last_step = :dose(species, change)
   @wait = @wait.with_pace(@propensities.total(), time)
@@ -206,11 +246,7 @@ inline fn Trajectory.fire_event(edit self, cutoffs: Cutoffs) -> Runaway? {
       and any rule in @network.rules { rule.reaction.turns(old @counts, @counts) }
   }
 
-  claim if result is none {
-    @last_step is some(:event(index))
-      and index < @network.rules.size
-      and @network.rules[index].reaction.turns(old @counts, @counts)
-  }
+  claim if result is none { @records_step_from(old @counts) }
 
   // It takes two fresh random numbers. One picks the reaction, and the other the next wait.
   claim if result is none {
@@ -220,16 +256,10 @@ inline fn Trajectory.fire_event(edit self, cutoffs: Cutoffs) -> Runaway? {
       and @is_scheduled_by(drawn(old @rng).1)
   }
 
-  claim if result is not none {
-    @counts == old @counts
-      and @events == old @events
-      and identical(@last_event, old @last_event)
-      and identical(@wait, old @wait)
-  }
-
+  claim if result is not none { @stands_as(old self) }
   claim if (old self).is_within(cutoffs) { @is_within(cutoffs) }
   claim if (old self).is_within(cutoffs) and result is some(why) {
-    (old self).must_give_up(why, cutoffs)
+    (old self).must_not_fire(why, cutoffs)
   }
 
   total = @propensities.total()
@@ -290,6 +320,40 @@ inline fn fire(network: Network, rule: Rule, edit counts: [Size], edit propensit
 
     refresh_readers(network, species, counts, edit propensities)
   }
+}
+
+// Changes one count, and works out again the propensities that depend on it.
+fn add_molecules(
+  network: Network,
+  species: Species,
+  change: Int,
+  edit counts: [Size],
+  edit propensities: SumTree,
+) {
+  proved require counts.size == network.readers.size and propensities.size == network.rules.size
+  proved require every index in 0..propensities.size {
+    is_current(network, propensities, counts, index)
+  }
+
+  proved require species < counts.size and 0 <= counts[species] + change <= 1 << 56
+  claim propensities.size == network.rules.size
+  claim every index in 0..propensities.size { is_current(network, propensities, counts, index) }
+  claim counts == (old counts).with_item_at(species, (old counts)[species] + change)
+
+  counts[species] += change
+  prove every rule in network.rules {
+    if not rule.needs.has(species) {
+      identical(rule.mass_action(counts), rule.mass_action(old counts))
+    }
+  } by {
+    only_reactants_matter(rule, old counts, counts)
+  }
+
+  prove every index, rule in network.rules {
+    is_current(network, propensities, counts, index) or rule.needs.has(species)
+  }
+
+  refresh_readers(network, species, counts, edit propensities)
 }
 
 inline fn refresh_readers(

@@ -4,111 +4,111 @@
 
 part of watcher
 
-spec fn side_after(first: Trajectory, watch: Watch, events: Int) -> Side {
-  decreases events
+spec fn side_after(first: Trajectory, watch: Watch, steps: Int) -> Side {
+  decreases steps
 
-  earlier: Side = if events <= 0 { :undecided } else { side_after(first, watch, events - 1) }
-  watch.side_given(earlier, first.counts_after(events))
+  earlier: Side = if steps <= 0 { :undecided } else { side_after(first, watch, steps - 1) }
+  watch.side_given(earlier, first.counts_after(steps))
 }
 
-spec fn changes_at(first: Trajectory, watch: Watch, event: Int) -> Bool {
-  side_after(first, watch, event) != side_after(first, watch, event - 1)
+spec fn changes_at(first: Trajectory, watch: Watch, step: Int) -> Bool {
+  side_after(first, watch, step) != side_after(first, watch, step - 1)
 }
 
-spec fn flips_by(first: Trajectory, watch: Watch, events: Int) -> Int {
-  claim 0 <= result <= max(events, 0)
-  decreases events
+spec fn flips_by(first: Trajectory, watch: Watch, steps: Int) -> Int {
+  claim 0 <= result <= max(steps, 0)
+  decreases steps
 
-  if events <= 0 { return 0 }
-  sides = (side_after(first, watch, events - 1), side_after(first, watch, events))
-  flips_by(first, watch, events - 1) + Int(sides is (:low, :high) | (:high, :low))
+  if steps <= 0 { return 0 }
+  sides = (side_after(first, watch, steps - 1), side_after(first, watch, steps))
+  flips_by(first, watch, steps - 1) + Int(sides is (:low, :high) | (:high, :low))
 }
 
-spec fn last_change_by(first: Trajectory, watch: Watch, events: Int) -> F64 {
-  decreases events
+spec fn last_change_by(first: Trajectory, watch: Watch, steps: Int) -> F64 {
+  decreases steps
 
-  if events <= 0 { return 0.0 }
-  if changes_at(first, watch, events) { return first.time_after(events) }
-  last_change_by(first, watch, events - 1)
+  if steps <= 0 { return 0.0 }
+  if changes_at(first, watch, steps) { return first.time_after(steps) }
+  last_change_by(first, watch, steps - 1)
 }
 
-// The total length of the stays on `side` that one of these events has ended.
-spec fn past_stays(first: Trajectory, watch: Watch, events: Int, side: Side) -> F64 {
-  decreases events
+// The total length of the stays on `side` that one of these steps has ended.
+spec fn past_stays(first: Trajectory, watch: Watch, steps: Int, side: Side) -> F64 {
+  decreases steps
 
-  if events <= 0 { return 0.0 }
-  earlier = past_stays(first, watch, events - 1, side)
-  if not changes_at(first, watch, events) or side_after(first, watch, events - 1) != side {
+  if steps <= 0 { return 0.0 }
+  earlier = past_stays(first, watch, steps - 1, side)
+  if not changes_at(first, watch, steps) or side_after(first, watch, steps - 1) != side {
     return earlier
   }
 
-  earlier + (first.time_after(events) - last_change_by(first, watch, events - 1))
+  earlier + (first.time_after(steps) - last_change_by(first, watch, steps - 1))
 }
 
-// This is the watch's tally at the time `end`, after so many events.
-pub spec fn is_tally(tally: Tally, first: Trajectory, watch: Watch, events: Int, end: F64) -> Bool {
+// This is the watch's tally at the time `end`, after so many steps.
+pub spec fn is_tally(tally: Tally, first: Trajectory, watch: Watch, steps: Int, end: F64) -> Bool {
   opaque
 
-  tally.side == side_after(first, watch, events)
-    and tally.flips == flips_by(first, watch, events)
+  tally.side == side_after(first, watch, steps)
+    and tally.flips == flips_by(first, watch, steps)
     and every side: Side {
-      past = past_stays(first, watch, events, side)
-      latest = end - last_change_by(first, watch, events)
+      past = past_stays(first, watch, steps, side)
+      latest = end - last_change_by(first, watch, steps)
       identical(time_on(tally, side), if side == tally.side { past + latest } else { past })
     }
 }
 
-// How many of the watches before `position` this event changes.
-spec fn changes_before(first: Trajectory, watches: [Watch], event: Int, position: Int) -> Int {
+// How many of the watches before `position` this step changes.
+spec fn changes_before(first: Trajectory, watches: [Watch], step: Int, position: Int) -> Int {
   decreases position
 
   if not (0 < position <= watches.size) { return 0 }
-  changes_before(first, watches, event, position - 1)
-    + Int(changes_at(first, watches[position - 1], event))
+  changes_before(first, watches, step, position - 1)
+    + Int(changes_at(first, watches[position - 1], step))
 }
 
-// How many changes these events cause in all.
-pub spec fn changes_by(first: Trajectory, watches: [Watch], events: Int) -> Int {
+// How many changes these steps cause in all.
+pub spec fn changes_by(first: Trajectory, watches: [Watch], steps: Int) -> Int {
   claim if watches.is_empty() { result == 0 }
-  decreases events
+  decreases steps
 
-  if events <= 0 { return 0 }
-  changes_by(first, watches, events - 1) + changes_before(first, watches, events, watches.size)
+  if steps <= 0 { return 0 }
+  changes_by(first, watches, steps - 1) + changes_before(first, watches, steps, watches.size)
 }
 
-// This event causes this change, and the history has exactly `earlier` changes before it.
+// This step causes this change, and the history has exactly `earlier` changes before it.
 pub spec fn is_change(
   change: Change,
   first: Trajectory,
   watches: [Watch],
-  event: Int,
+  step: Int,
   earlier: Int,
 ) -> Bool {
   opaque
 
   change.watch < watches.size
-    and change.left == side_after(first, watches[change.watch], event - 1)
-    and change.entered == side_after(first, watches[change.watch], event)
+    and change.left == side_after(first, watches[change.watch], step - 1)
+    and change.entered == side_after(first, watches[change.watch], step)
     and change.left != change.entered
-    and identical(change.time, first.time_after(event))
+    and identical(change.time, first.time_after(step))
     and earlier
-      == changes_by(first, watches, event - 1) + changes_before(first, watches, event, change.watch)
+      == changes_by(first, watches, step - 1) + changes_before(first, watches, step, change.watch)
 }
 
-spec fn Standing.is_after(self, first: Trajectory, watch: Watch, events: Int) -> Bool {
-  @tally.side == side_after(first, watch, events)
-    and @tally.flips == flips_by(first, watch, events)
-    and identical(@since, last_change_by(first, watch, events))
+spec fn Standing.is_after(self, first: Trajectory, watch: Watch, steps: Int) -> Bool {
+  @tally.side == side_after(first, watch, steps)
+    and @tally.flips == flips_by(first, watch, steps)
+    and identical(@since, last_change_by(first, watch, steps))
     and every side: Side {
-      identical(time_on(@tally, side), past_stays(first, watch, events, side))
+      identical(time_on(@tally, side), past_stays(first, watch, steps, side))
     }
 }
 
-pub spec fn Watcher.is_after(self, first: Trajectory, events: Int) -> Bool {
+pub spec fn Watcher.is_after(self, first: Trajectory, steps: Int) -> Bool {
   opaque
 
-  @counts == first.counts_after(events)
-    and every position, watch in @watches { @standings[position].is_after(first, watch, events) }
+  @counts == first.counts_after(steps)
+    and every position, watch in @watches { @standings[position].is_after(first, watch, steps) }
 }
 
 pub proof fn watcher_starts_right(watcher: Watcher, first: Trajectory) {
@@ -116,8 +116,8 @@ pub proof fn watcher_starts_right(watcher: Watcher, first: Trajectory) {
   claim watcher.is_after(first, 0)
 }
 
-pub proof fn watcher_is_ready(watcher: Watcher, first: Trajectory, events: Int) {
-  require watcher.is_after(first, events), 0 <= events < 1 << 56
+pub proof fn watcher_is_ready(watcher: Watcher, first: Trajectory, steps: Int) {
+  require watcher.is_after(first, steps), 0 <= steps < 1 << 56
   claim watcher.is_ready()
 }
 
@@ -125,35 +125,35 @@ pub proof fn tallies_are_right(
   watcher: Watcher,
   tallies: [Tally],
   first: Trajectory,
-  events: Int,
+  steps: Int,
   end: F64,
 ) {
-  about watcher.is_after(first, events), watcher.has_tallies(tallies, end)
-  claim if watcher.is_after(first, events) and watcher.has_tallies(tallies, end) {
+  about watcher.is_after(first, steps), watcher.has_tallies(tallies, end)
+  claim if watcher.is_after(first, steps) and watcher.has_tallies(tallies, end) {
     every position, tally in tallies {
-      is_tally(tally, first, watcher.watches[position], events, end)
+      is_tally(tally, first, watcher.watches[position], steps, end)
     }
   }
 }
 
-pub proof fn watcher_keeps_up(before: Watcher, after: Watcher, first: Trajectory, event: Int) {
-  require event >= 1, before.is_after(first, event - 1)
-  require after.follows(before, first.time_after(event)), after.counts == first.counts_after(event)
+pub proof fn watcher_keeps_up(before: Watcher, after: Watcher, first: Trajectory, step: Int) {
+  require step >= 1, before.is_after(first, step - 1)
+  require after.follows(before, first.time_after(step)), after.counts == first.counts_after(step)
 
-  spec earlier = changes_by(first, after.watches, event - 1)
-  claim after.is_after(first, event)
-  claim changes_by(first, after.watches, event) == earlier + after.changes.size
+  spec earlier = changes_by(first, after.watches, step - 1)
+  claim after.is_after(first, step)
+  claim changes_by(first, after.watches, step) == earlier + after.changes.size
   claim every at, change in after.changes {
-    is_change(change, first, after.watches, event, earlier + at)
+    is_change(change, first, after.watches, step, earlier + at)
   }
 
   changes_are_counted(
-    after.changes, first, after.watches, event, after.watches.size, after.changes.size,
+    after.changes, first, after.watches, step, after.watches.size, after.changes.size,
   )
   prove every at, change in after.changes {
-    changes_before(first, after.watches, event, change.watch) == at
+    changes_before(first, after.watches, step, change.watch) == at
   } by {
-    changes_are_counted(after.changes, first, after.watches, event, change.watch, at)
+    changes_are_counted(after.changes, first, after.watches, step, change.watch, at)
   }
 }
 
@@ -161,14 +161,14 @@ spec fn lists_changed_watches(
   changes: [Change],
   first: Trajectory,
   watches: [Watch],
-  event: Int,
+  step: Int,
 ) -> Bool {
   are_in_order(changes)
     and (every change in changes {
-      change.watch < watches.size and changes_at(first, watches[change.watch], event)
+      change.watch < watches.size and changes_at(first, watches[change.watch], step)
     })
     and every position, watch in watches {
-      if changes_at(first, watch, event) {
+      if changes_at(first, watch, step) {
         any change in changes { change.watch == position }
       }
     }
@@ -178,18 +178,18 @@ proof fn changes_are_counted(
   changes: [Change],
   first: Trajectory,
   watches: [Watch],
-  event: Int,
+  step: Int,
   position: Int,
   count: Int,
 ) {
-  require lists_changed_watches(changes, first, watches, event)
+  require lists_changed_watches(changes, first, watches, step)
   require 0 <= position <= watches.size, 0 <= count <= changes.size
   require every at, change in changes { (at < count) == (change.watch < position) }
-  claim changes_before(first, watches, event, position) == count
+  claim changes_before(first, watches, step, position) == count
   decreases position
 
   is_listed = count > 0 and changes[count - 1].watch == position - 1
   if position > 0 {
-    changes_are_counted(changes, first, watches, event, position - 1, count - Int(is_listed))
+    changes_are_counted(changes, first, watches, step, position - 1, count - Int(is_listed))
   }
 }

@@ -128,6 +128,11 @@ fn add_weights(edit weights: List<Map<Size, i128>>, watch: Watch, position: Size
 
 // Takes in the step that `run` has just taken. It's `inline` so that `run` can stay in registers.
 pub inline fn Watcher.follow(edit self, run: Trajectory) {
+  proved require @is_ready() and run.records_step_from(@counts)
+  proved require every count in run.counts { count <= @max_count }
+  claim @counts == run.counts and @max_count == old @max_count
+  claim @follows(old self, run.last_step_time())
+
   match run.last_step else panic("no step has been taken") {
     :event(fired) => @follow_event(run.network.rules[fired], run.last_event.time)
     :dose(species, change) => @follow_dose(species, change, run.last_dose_time())
@@ -135,6 +140,11 @@ pub inline fn Watcher.follow(edit self, run: Trajectory) {
 }
 
 fn Watcher.follow_dose(edit self, species: Species, change: Int, time: F64) {
+  proved require @is_ready()
+  proved require species < @counts.size and 0 <= @counts[species] + change <= @max_count
+  claim @counts == (old @counts).with_item_at(species, (old @counts)[species] + change)
+  claim @max_count == old @max_count and @follows(old self, time)
+
   @candidates.clear()
   @move_readings(species, change)
   @decide_sides(time)

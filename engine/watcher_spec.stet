@@ -1,4 +1,4 @@
-// What a watcher has to hold, and what one event has to do to it. Only claims use this file.
+// What a watcher has to hold, and what one step has to do to it. Only claims use this file.
 
 part of watcher
 
@@ -70,7 +70,7 @@ pub spec fn Watcher.has_tallies(self, tallies: [Tally], end: F64) -> Bool {
   }
 }
 
-// This is what `before` becomes, after an event at `time` that leaves the watch on `side`.
+// This is what `before` becomes, after a step at `time` that leaves the watch on `side`.
 spec fn Standing.follows(self, before: Standing, side: Side, time: F64) -> Bool {
   left = before.tally.side
   if side == left { return identical(self, before) }
@@ -110,7 +110,7 @@ spec fn are_changes(changes: [Change], before: [Standing], after: [Standing], ti
     }
 }
 
-// This is what `before` becomes, after an event at `time` that leaves this watcher's counts.
+// This is what `before` becomes, after a step at `time` that leaves this watcher's counts.
 pub spec fn Watcher.follows(self, before: Watcher, time: F64) -> Bool {
   identical(@watches, before.watches)
     and are_changes(@changes, before.standings, @standings, time)
