@@ -200,6 +200,8 @@ at 100: 1 paired
 
 ## What's proved
 
+Without doses:
+
 - A seed has one history, a sequence of events that doesn't depend on your moments or your cutoffs.
 - Each event is one reaction from your table that had the molecules it needs, and it changes the
   counts exactly as the table says.
@@ -240,6 +242,25 @@ With watches:
 - A run that's otherwise sound is refused exactly if a watch has a fault. The refusal gives the first
   fault of the first such watch, and comes before any callback.
 
+With doses:
+
+- A seed and its doses have one history, whose steps are events and doses. What's said above of
+  samples, changes, stops, tallies, outcomes and cutoffs holds of those steps, and nothing panics.
+- Each step is either a reaction that had its molecules, or the next dose in the list, which changes
+  just its own count, exactly as it says. It's the dose unless an event is due by the dose's time.
+- A dose leaves the number of events, the last event's time and the random generator as they were.
+- Until its first dose, the history is its undosed twin's, event for event. A run to an earlier time
+  ends just as its twin does.
+- A moment has had exactly the doses that are at or before it.
+- A dose that leaves the total of the weights as it was doesn't move the next event. After any other,
+  the rest of the wait is worked out at the new total. The proof only says which float operations do
+  that.
+- The time watched is the latest of the last event, the last moment reported and the last dose given.
+- A run is given up at a dose only if that would pass `max_count`. There's one more way to run away,
+  which would take decades: events and doses together stop at 2^56, with `TooManyEvents`.
+- A run that's otherwise sound is refused exactly if a dose has a fault. The refusal gives the first
+  fault of the first such dose, and comes before any callback.
+
 ## What's only tested
 
 The proofs take these as they are:
@@ -247,16 +268,17 @@ The proofs take these as they are:
 - **Totaling the weights, and looking one up.** They never lead to a reaction that can't fire, which
   is proved. That each gets its fair share is tested, in trees of up to a million weights.
 - **The clock.** That it adds up the waits accurately, never runs backward and is never NaN, and that
-  it rounds up, so that a moment has no event that's later by less than a float can show.
+  it rounds up, so that a moment has no event that's later by less than a float can show. So it's
+  only tested that the event after a dose is later than the dose.
 - **A propensity's accuracy** with more reactants or a more extreme rate. It's compared with exact
   arithmetic for up to nine reactants and 2^56 molecules.
 - **That all this gives the right odds,** which also depends on the random generator and on `ln`.
   Generated tables are compared with the textbook method event by event, with few molecules and with
-  many, and simple models with their known distributions.
+  many, and simple models with their known distributions. Both are done with doses too.
 - **That a watch's three times add up** to the time watched, to 15 digits.
-- **That a run with watches calls your callback for its reports and nothing else.** The proofs cover
-  the reports, and that making one passes it on. Generated runs are compared with a plain model call
-  by call, and stopped at each call.
+- **That a run with watches or doses calls your callback for its reports and nothing else.** The proofs
+  cover the reports, and that making one passes it on. Generated runs are compared with a plain model
+  call by call, and stopped at each call.
 - **What watches cost,** in time and in memory.
 - **Everything on the Rust side,** including the generated crate that calls your closure.
 - **The gene switch.** Cells of 10 and 20 copies first flip as soon as its master equation says, which
@@ -269,10 +291,10 @@ The proofs take these as they are:
 |-|-|
 | kinetics.stet | What Rust calls, the checks on its input, and the event loop |
 | callback.stet | What a callback has to see, for the proofs |
-| engine/ | A reaction's arithmetic, the weighted choice, the clock, one event, and the watches |
-| engine/mass_action.stet, engine/history.stet | What a propensity and a history have to be, for the proofs |
+| engine/ | A reaction's arithmetic, the weighted choice, the clock, the wait, one event or dose, and the watches |
+| engine/mass_action.stet, engine/history.stet, engine/dosed_history.stet | What a propensity and a history have to be, and where doses fall in one, for the proofs |
 | engine/reading.stet, engine/watcher_spec.stet, engine/watched_history.stet | What a watch has to read, do at one event and see of a history, for the proofs |
-| tests/ | Simple models against their known answers, and watches against given cases and a plain model |
+| tests/ | Simple models against their known answers, and watches and doses against given cases and a plain model |
 | hosts/rust/ | The gene switch, its plots, and tests of the built library |
 | test/hosts.sh | Builds the crate, runs the Rust tests, the experiment and the examples, and checks them against this page |
 | slow/larger_cells.sh | Checks of the gene switch that take minutes, and are run by hand |
