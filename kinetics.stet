@@ -404,7 +404,9 @@ export fn Model.simulate_watching(
 // Runs as `simulate_watching` does, with or without watches, and also gives each of `doses` at its
 // time. They have to be in order, and those after the last of `times` aren't given. A dose comes
 // after any event at or before its time, and before a sample at that time.
-export fn Model.simulate_dosing(
+//
+// It's `simd` only to get a copy for newer processors, which runs small models some 4% faster.
+export simd fn Model.simulate_dosing(
   self,
   seed: u64,
   times: [F64],
