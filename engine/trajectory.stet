@@ -2,7 +2,6 @@
 
 part history, dosed_history
 
-import hint
 import random
 
 import ./dose { Dose }
@@ -140,7 +139,6 @@ pub fn Trajectory.is_due(self, time: F64) -> Bool {
   claim result == @has_another_by(time)
 
   if @is_event_due(time) { return true }
-  hint.cold_path()
   @doses.get(@given) is some(dose) and dose.time <= time
 }
 
@@ -184,7 +182,7 @@ pub proof fn pausing_changes_nothing(from: Trajectory, pause: F64, time: F64, cu
 }
 
 // Takes the next step, or else says why it couldn't. It's `inline`, as is all that fires an event,
-// because a small model otherwise runs some 6% slower. The hints here and in `is_due` save as much.
+// because a small model otherwise runs some 6% slower.
 pub inline fn Trajectory.step(edit self, cutoffs: Cutoffs) -> Runaway? {
   proved require not @has_died_out() or @given < @doses.size
   claim if result is none {
@@ -199,7 +197,6 @@ pub inline fn Trajectory.step(edit self, cutoffs: Cutoffs) -> Runaway? {
   }
 
   if @given < @doses.size and not @is_event_due(@doses[@given].time) {
-    hint.cold_path()
     @give_dose(cutoffs)
   } else {
     @fire_event(cutoffs)
