@@ -74,7 +74,7 @@ DiedOut, last event at 5.41
 | `outcome.ending` | What happened |
 |-|-|
 | `Finished` | Every moment was reported, and reactions could still fire. |
-| `DiedOut` | No reaction can ever fire again. The remaining moments were still reported, so averages stay fair. `last_event_time` says when it died, unless a wash killed it. |
+| `DiedOut` | No reaction can fire at the final counts. The remaining moments were still reported, so averages stay fair. `last_event_time` says when it died, unless a wash killed it. |
 | `Stopped` | The callback stopped the run. |
 | `RanAway(why)` | The next event or dose would have passed your `max_count` or `max_events`, or the rates overflowed a float. Moments that weren't reached weren't reported. |
 
@@ -200,6 +200,9 @@ at 100: 1 paired
 
 ## What's proved
 
+The proofs cover the library, and not the Rust crate around it. The crate refuses any count, cutoff or
+species above 2^56 with an error of its own, before any of the refusals below.
+
 Without doses:
 
 - A seed has one history, a sequence of events that doesn't depend on your moments or your cutoffs.
@@ -209,20 +212,21 @@ Without doses:
   counts don't depend on which other moments you asked about.
 - The outcome's counts, number of events and last event time are those of that same history. They're
   from the last moment that was reported, or from the point where the run was given up.
-- Each reaction's weight is its rate times the ways to choose its reactants from the current counts,
-  however large. For up to two reactants and a rate from 1e-20 to 1e20, that's the textbook's formula
-  to 14 digits. For others the proof only says which float operations are done.
-- Each event takes two fresh random numbers u and v. The wait before it is -ln(1 - u) / total, or
-  the smallest float if that comes to 0. Its reaction is the one that's looked up at v times the total
-  of the weights.
+- A reaction's propensity, which is how often it fires, is its rate times the ways to choose its
+  reactants from the current counts. That's proved to 14 digits for up to two reactant molecules and
+  a rate from 1e-20 to 1e20, at any counts. For other reactions its accuracy is only tested.
+- Each event takes two fresh random numbers u and v. The wait before it is -ln(1 - u) divided by the
+  total of the propensities, or the smallest float if that comes to 0. Its reaction is the one that's
+  looked up at v times that total.
 - Time 0 has the starting counts, and no run is given up before reporting it.
 - Your callback gets each moment once, in order, with that moment's counts, and none after a stop.
-  `Finished` and `DiedOut` mean that it got them all, and it's `DiedOut` exactly if no reaction can
-  fire at the final counts.
-- A run never passes its cutoffs, and never loops forever unless your callback does.
+  `Finished` and `DiedOut` mean that it got them all. Of those two, it's `DiedOut` exactly if no
+  reaction can fire at the final counts.
+- A run never passes its cutoffs, and it ends if your callback returns. With very large cutoffs, that
+  could take years.
 - `RanAway` is never a false alarm. Another event was due by the next moment, and it would have taken
   the species that's named above `max_count`, or `max_events` had already fired, or the total of the
-  weights was infinite.
+  propensities was infinite.
 - A table is refused exactly if it has a negative or non-finite rate or an unknown species. A run is
   refused exactly if a time is negative, non-finite or out of order, or a count starts above
   `max_count`. The refusal points to a real fault, and comes before any callback.
@@ -238,23 +242,25 @@ With watches:
 - A sample comes after the changes of every event that it includes, and before any other.
 - After a stop at a change there's no further call, and the outcome stands just after that event.
 - Each final side and number of flips is that of the same history, up to the outcome's last event.
-  The time on a side is the sum, in floats, of the stays on it, up to the time watched.
+  The time on a side is the sum, in floats, of the stays on it, up to the time watched. A stay runs
+  between its changes' reported times, so a very short one late in a run is only roughly measured.
 - A run that's otherwise sound is refused exactly if a watch has a fault. The refusal gives the first
   fault of the first such watch, and comes before any callback.
 
 With doses:
 
 - A seed and its doses have one history, whose steps are events and doses. What's said above of
-  samples, changes, stops, tallies, outcomes and cutoffs holds of those steps, and nothing panics.
+  samples, changes, stops, tallies, outcomes and cutoffs still holds, and nothing panics. Doses don't
+  count toward `max_events`, and `DiedOut` takes no account of those after the last moment.
 - Each step is either a reaction that had its molecules, or the next dose in the list, which changes
   just its own count, exactly as it says. It's the dose unless an event is due by the dose's time.
 - A dose leaves the number of events, the last event's time and the random generator as they were.
-- Until its first dose, the history is its undosed twin's, event for event. A run to an earlier time
-  ends just as its twin does.
+- Until its first dose, the history is its undosed twin's, event for event. A run whose last moment
+  is before that dose ends just as its twin does.
 - A moment has had exactly the doses that are at or before it.
-- A dose that leaves the total of the weights as it was doesn't move the next event. After any other,
-  the rest of the wait is worked out at the new total. The proof only says which float operations do
-  that.
+- A dose that leaves the total of the propensities as it was doesn't move the next event. After any
+  other, the rest of the wait is worked out again at the new total. That this keeps the odds right is
+  only tested.
 - The time watched is the latest of the last event, the last moment reported and the last dose given.
 - A run is given up at a dose only if that would pass `max_count`. There's one more way to run away,
   which would take decades: events and doses together stop at 2^56, with `TooManyEvents`.
@@ -265,8 +271,8 @@ With doses:
 
 The proofs take these as they are:
 
-- **Totaling the weights, and looking one up.** They never lead to a reaction that can't fire, which
-  is proved. That each gets its fair share is tested, in trees of up to a million weights.
+- **Totaling the propensities, and looking one up.** They never lead to a reaction that can't fire,
+  which is proved. That each gets its fair share is tested, with up to a million of them.
 - **The clock.** That it adds up the waits accurately, never runs backward and is never NaN, and that
   it rounds up, so that a moment has no event that's later by less than a float can show. So it's
   only tested that the event after a dose is later than the dose.
@@ -276,9 +282,9 @@ The proofs take these as they are:
   Generated tables are compared with the textbook method event by event, with few molecules and with
   many, and simple models with their known distributions. Both are done with doses too.
 - **That a watch's three times add up** to the time watched, to 15 digits.
-- **That a run with watches or doses calls your callback for its reports and nothing else.** The proofs
-  cover the reports, and that making one passes it on. Generated runs are compared with a plain model
-  call by call, and stopped at each call.
+- **That a run with watches or doses calls your callback for its samples and changes, and nothing
+  else.** It's proved that those are right, and that a stop ends the calls. To test the rest, generated
+  runs are compared with a plain model call by call, and stopped at each call.
 - **What watches cost,** in time and in memory.
 - **Everything on the Rust side,** including the generated crate that calls your closure.
 - **The gene switch.** Cells of 10 and 20 copies first flip as soon as its master equation says, which
