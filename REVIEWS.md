@@ -40,3 +40,40 @@ README.md or NOTES.md names each of these, so none is counted as a bug.
 6. **A number above 2^56 gets the crate's own error.** A cutoff of `usize::MAX`, meant as no limit, is
    refused with "-1 isn't a Size". So is a dose of that species, in place of `UnknownSpecies`, and
    even if an earlier dose has a fault.
+
+## 2027-01-06, at 6128aa9
+
+**No bug found.** The code is the same as above, so this review looked where that one didn't.
+
+### What was tried
+
+- **The odds with doses and watches together.** 600 made-up tables with up to three reactants, each
+  with a watch and five doses or washes, many of them tied, were run 20,000 times each. Mean counts,
+  events, flips, time high and final sides agreed with a separately solved master equation. Over 2,932
+  comparisons, the differences had a mean of -0.01 standard errors and a spread of 1.00.
+- **The parts of the gene switch that only README.md's table holds.** For 10,000 cells each of 10, 20
+  and 40 copies, all flips and the time high were within two standard errors of the master equation's.
+  Of 20,000 cells of 160 copies, 113 flipped, where it gives 124, give or take 11. The last two columns
+  weren't checked for 80 or 160 copies.
+- **The plots.** Their lines were drawn by a script and looked at. They stay inside their axes, and the
+  shares that have flipped end at the table's figures. The labels were read, but not drawn.
+- **"Today's callers work unchanged, and as fast."** 100,000 made-up tables, watched and unwatched, gave
+  the same calls and outcomes, to the bit, as the library before doses (09cb63f). Long, short, watched
+  and densely sampled runs, and a ring of 1,000 reactions, had best times within 5% of that library's.
+- **Other ways to host it.** A million models kept at once, two million made and dropped, models handed
+  between threads, a thread for each run, and 2,000 threads inside their callbacks at once. Half a million
+  failing callbacks and 100,000 panicking ones didn't grow memory. Histories were the same from a debug
+  caller, under valgrind, and with the host's float rounding changed. A thread with a 64 KB stack gets
+  an error, and one with 128 KB works.
+- **Odd shapes of table.** 100,000 of one molecule as reactants, five million as products, and 200,000
+  watches whose terms cancel within each event. Each took under a second.
+
+### Known gaps, for the owner to decide
+
+Both are slow kinds of table that README.md names. The ticket for watches said that those may stay
+slow, which would settle gap 3 as well.
+
+7. **A reaction that's switched off still costs time,** as in gap 3. A birth and death model's 10,000
+   events took under a millisecond, but 1.8 s beside 10,000 reactions of rate 0 that need its species.
+8. **A reaction with very many different reactants is slow.** A complex of 1,000 different parts that
+   forms and falls apart runs at 1,000 events a second. With 100 parts it's 100,000.
