@@ -107,8 +107,12 @@ pub data Outcome {
   counts: List<Size>,
   // How many events fired.
   events: Size,
-  // When the last of them fired, or 0 if none did. If an event left the system dead, this is when.
+  // When the last of them fired, or 0 if none did.
   last_event_time: F64,
+  // There's one exactly if no reaction can fire at `counts`, whatever the ending. It's the time of
+  // the last event or dose that took the system from able to fire to unable, or 0 if it never was
+  // able. An event's time is rounded up.
+  time_of_death: F64?,
 }
 
 // Where a run with watches had got to, and what they saw on the way.
@@ -219,6 +223,12 @@ export fn Model.simulate(
       and (result.ending is :died_out) == @network.is_dead(result.counts)
   }
 
+  // Whatever the ending, a dead system has the time of death that its history gives it.
+  claim if succeeds {
+    (result.time_of_death is not none) == @network.is_dead(result.counts)
+      and identical(result.time_of_death, first.death_by(result.events))
+  }
+
   claim if succeeds {
     result.events <= cutoffs.max_events and result.counts.all(count => count <= cutoffs.max_count)
   }
@@ -317,6 +327,12 @@ export fn Model.simulate_watching(
   claim if succeeds and result.outcome.ending is :finished | :died_out {
     report.calls.size == times.size
       and (result.outcome.ending is :died_out) == @network.is_dead(result.outcome.counts)
+  }
+
+  // Whatever the ending, a dead system has the time of death that its history gives it.
+  claim if succeeds {
+    (result.outcome.time_of_death is not none) == @network.is_dead(result.outcome.counts)
+      and identical(result.outcome.time_of_death, first.death_by(result.outcome.events))
   }
 
   claim if succeeds {
@@ -475,6 +491,12 @@ export simd fn Model.simulate_dosing(
   claim if succeeds and result.outcome.ending is :finished | :died_out {
     report.calls.size == times.size
       and (result.outcome.ending is :died_out) == @network.is_dead(result.outcome.counts)
+  }
+
+  // Whatever the ending, a dead system has the time of death that its history gives it.
+  claim if succeeds {
+    (result.outcome.time_of_death is not none) == @network.is_dead(result.outcome.counts)
+      and identical(result.outcome.time_of_death, first.death_by(steps_taken()))
   }
 
   claim if succeeds {
@@ -653,8 +675,15 @@ fn outcome(run: Trajectory, watcher: Watcher, last_moment: F64, ending: Ending) 
   last_event_time = run.last_event.time
   var time_watched = max(last_event_time, last_moment)
   if run.given > 0 { time_watched = max(time_watched, run.last_dose_time()) }
+  time_of_death: F64? = if ending is :died_out { last_event_time } else { none }
   WatchedOutcome {
-    outcome: Outcome { ending, counts: run.counts, events: run.events, last_event_time },
+    outcome: Outcome {
+      ending,
+      counts: run.counts,
+      events: run.events,
+      last_event_time,
+      time_of_death,
+    },
     time_watched,
     tallies: watcher.tallies(time_watched),
   }

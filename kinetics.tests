@@ -51,8 +51,13 @@ test "time 0 is reported even if the rates overflow" {
 test "with no moments, nothing happens" {
   report = record(birth_and_death(), 1, [])
   expect report.samples.is_empty()
-  expect report.outcome
-    == Outcome { ending: :finished, counts: [3], events: 0, last_event_time: 0.0 }
+  expect report.outcome == Outcome {
+    ending: :finished,
+    counts: [3],
+    events: 0,
+    last_event_time: 0.0,
+    time_of_death: none,
+  }
 }
 
 test "the callback can stop the run at any moment" {
@@ -103,8 +108,13 @@ test "a system with nothing to do is dead from the start" {
   reactions: List<Reaction> = each([], [reaction([0], [], 0.0)], [reaction([0, 0], [], 9.0)])
   report = record(Model(reactions, [1]), 1, [5.0])
   expect report.samples.size == 1
-  expect report.outcome
-    == Outcome { ending: :died_out, counts: [1], events: 0, last_event_time: 0.0 }
+  expect report.outcome == Outcome {
+    ending: :died_out,
+    counts: [1],
+    events: 0,
+    last_event_time: 0.0,
+    time_of_death: 0.0,
+  }
 }
 
 test "a system that's only very slow hasn't died out" {

@@ -161,6 +161,15 @@ pub spec fn Trajectory.time_after(self, steps: Int) -> F64 {
   if @after(steps) is some(there) { there.last_step_time() } else { F64.infinity() }
 }
 
+// If the system is dead after so many steps, this is the time since which it has been.
+pub spec fn Trajectory.death_by(self, steps: Int) -> F64? {
+  decreases steps
+
+  if not @network.is_dead(@counts_after(steps)) { return none }
+  if steps <= 0 { return 0.0 }
+  @death_by(steps - 1) else @time_after(steps)
+}
+
 pub proof fn history_follows_the_table(first: Trajectory, steps: Int) {
   require steps >= 1
   claim if first.after(steps) is some(next) {

@@ -12,15 +12,25 @@ fn pairs(amount: Int, time: F64) -> Dose { Dose { time, species: 1, amount } }
 const five_pairs = watching([(1, 1)], 0, 5)
 
 fn outcome(run: Recording) -> Outcome {
-  Outcome { ..run.ended.outcome, last_event_time: rounded(run.ended.outcome.last_event_time) }
+  exact = run.ended.outcome
+  Outcome {
+    ..exact,
+    last_event_time: rounded(exact.last_event_time),
+    time_of_death: exact.time_of_death.map(rounded),
+  }
 }
 
 test "a dose is in the sample at its time, and isn't an event" {
   cutoffs = Cutoffs { ..usual_cutoffs, max_events: each(1_000_000, 3) }
   run = record_dosed(pairing(), moments, [], [pairs(10, 1.0)], cutoffs)
   expect run.calls == [sample(0.0, [7, 0]), sample(1.0, [5, 11]), sample(100.0, [1, 13])]
-  expect outcome(run)
-    == Outcome { ending: :died_out, counts: [1, 13], events: 3, last_event_time: 5.4136 }
+  expect outcome(run) == Outcome {
+    ending: :died_out,
+    counts: [1, 13],
+    events: 3,
+    last_event_time: 5.4136,
+    time_of_death: 5.4136,
+  }
 }
 
 test "doses at one time come in the list's order, and a wash takes only what's there" {
@@ -56,8 +66,14 @@ test "a stop at a dose's change ends the run just after that dose" {
   doses = [pairs(10, 1.0), pairs(-100, 1.0)]
   run = record_dosed(pairing(), moments, [five_pairs], doses, stop_after: 2)
   expect run.calls[1..] == [change(1.0, 0, :low, :high, [5, 11])]
-  expect outcome(run)
-    == Outcome { ending: :stopped, counts: [5, 11], events: 1, last_event_time: 0.5780 }
+  expect outcome(run) == Outcome {
+    ending: :stopped,
+    counts: [5, 11],
+    events: 1,
+    last_event_time: 0.5780,
+    time_of_death: none,
+  }
+
   expect run.ended.time_watched == 1.0 and run.ended.tallies == [tally(:high, 1, low: 1.0)]
 }
 
@@ -70,6 +86,7 @@ test "a dose that would pass the cutoff isn't given" {
     counts: [5, 1],
     events: 1,
     last_event_time: 0.5780,
+    time_of_death: none,
   }
 }
 
@@ -87,20 +104,35 @@ test "an empty dose, and one after the last moment, change nothing" {
 
 test "a wash calls off an event whose molecules it took" {
   run = record_dosed(pairing(), moments, [], [singles(-4, 1.4)])
-  expect outcome(run)
-    == Outcome { ending: :died_out, counts: [1, 1], events: 1, last_event_time: 0.5780 }
+  expect outcome(run) == Outcome {
+    ending: :died_out,
+    counts: [1, 1],
+    events: 1,
+    last_event_time: 0.5780,
+    time_of_death: 1.4,
+  }
 }
 
 test "washing the reactants out for a while puts the rest of the history off by as long" {
   run = record_dosed(pairing(), moments, [], [singles(-9, 1.0), singles(5, 11.0)])
-  expect outcome(run)
-    == Outcome { ending: :died_out, counts: [1, 3], events: 3, last_event_time: 15.4136 }
+  expect outcome(run) == Outcome {
+    ending: :died_out,
+    counts: [1, 3],
+    events: 3,
+    last_event_time: 15.4136,
+    time_of_death: 15.4136,
+  }
 }
 
 test "a dose revives a system that had died out" {
   expect outcome(record_dosed(pairing(), [1e3], [], [singles(1, 50.0)])).counts == [0, 4]
-  expect outcome(record_dosed(pairing(), moments, [], [singles(1, 100.0)]))
-    == Outcome { ending: :finished, counts: [2, 3], events: 3, last_event_time: 5.4136 }
+  expect outcome(record_dosed(pairing(), moments, [], [singles(1, 100.0)])) == Outcome {
+    ending: :finished,
+    counts: [2, 3],
+    events: 3,
+    last_event_time: 5.4136,
+    time_of_death: none,
+  }
 }
 
 test "a run that's given up was watched until its last dose, and gets no later one" {

@@ -7,6 +7,7 @@ import random
 import ./recording { Call, Recording, record, record_dosed, watching }
 
 data Setup {
+  reactions: List<Reaction>,
   model: Model,
   seed: u64,
   times: List<F64>,
@@ -39,7 +40,7 @@ fn made_up(seed: u64) -> Setup {
 
   times = List.filled_by(rng.below(8), _ => F64(rng.below(20)) / 2.0).sorted()
   cutoffs = Cutoffs { max_count: 3 + rng.below(12), max_events: rng.below(80) }
-  Setup { model: Model(reactions, start), seed, times, cutoffs, watches }
+  Setup { reactions, model: Model(reactions, start), seed, times, cutoffs, watches }
 }
 
 // The doses often share a time with a moment or with each other.
@@ -134,6 +135,20 @@ fn plain_tally(watch: Watch, history: [Point], end: F64) -> Tally {
   }
 }
 
+fn Setup.is_alive(self, point: Point) -> Bool {
+  @reactions.any(
+    it => it.rate > 0.0 and it.reactants.all(species => {
+      it.reactants.count(other => other == species) <= point.outcome.counts[species]
+    })
+  )
+}
+
+// The time of the point after the last one at which a reaction could fire.
+fn plain_death(setup: Setup, history: [Point]) -> F64? {
+  last_alive = history.find_last_where(point => setup.is_alive(point)) else return 0.0
+  history.get(last_alive + 1)?.time
+}
+
 // Every call of a run that isn't stopped, each with the number of steps before it.
 fn plain_calls(setup: Setup, history: [Point]) -> List<(Call, Int)> {
   samples = setup.samples()
@@ -165,6 +180,7 @@ fn expect_ending(setup: Setup, run: Recording, history: [Point]) {
     if occasion is :sample(time) { end = max(end, time) }
   }
 
+  expect run.ended.outcome.time_of_death == plain_death(setup, history)
   expect run.ended.time_watched == end and run.ended.tallies.size == setup.watches.size
   for position, tally in run.ended.tallies {
     plain = plain_tally(setup.watches[position], history, end)
