@@ -19,6 +19,7 @@ None.
 9. The outcome's flips and times are those of that same history.
 10. Until its first dose, a run is exactly its undosed twin.
 11. A dose isn't an event, and uses up no random number.
+12. If my system is dead when a run ends, I'm told when it died, whether an event or a wash killed it.
 
 ## Other rules
 - An event at exactly a sampled moment is included in that sample, and one that's any later isn't.

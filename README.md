@@ -74,9 +74,13 @@ DiedOut, last event at 5.41
 | `outcome.ending` | What happened |
 |-|-|
 | `Finished` | Every moment was reported, and reactions could still fire. |
-| `DiedOut` | No reaction can fire at the final counts. The remaining moments were still reported, so averages stay fair. `last_event_time` says when it died, unless a wash killed it. |
+| `DiedOut` | No reaction can fire at the final counts. The remaining moments were still reported, so averages stay fair. |
 | `Stopped` | The callback stopped the run. |
 | `RanAway(why)` | The next event or dose would have passed your `max_count` or `max_events`, or the rates overflowed a float. Moments that weren't reached weren't reported. |
+
+`outcome.time_of_death` is `Some(time)` exactly if no reaction can fire at the outcome's counts, whatever
+the ending. It's the time of the last event or dose that took the system from able to fire to unable,
+or 0 if it never was able. An event's time is rounded up, as `last_event_time` is.
 
 This callback only runs at your moments, so it's the cutoffs that end a system that explodes between
 two of them. Counts and cutoffs can be up to 2^56.
@@ -191,7 +195,9 @@ at 100: 1 paired
 - **It isn't an event, and uses up no random number.** Until its first dose, a run is exactly the
   undosed one with that seed, and afterward its events still take the same random numbers. If a dose
   doubles the total of the rates, the rest of the wait for the next event is halved, which keeps the
-  odds exact. A dose can revive a system that had died out.
+  odds exact.
+- **It can kill a system or revive one,** which sets or cancels the time of death. A dose that leaves
+  a dead system dead doesn't move that time.
 - **Watches** follow a dose as they do an event, and its changes have its time. A stop at one ends the
   run just after that dose. The time watched reaches at least to the last dose given.
 - **A dose that would pass `max_count`** isn't given, and the run has run away with that species.
@@ -212,6 +218,8 @@ Without doses:
   counts don't depend on which other moments you asked about.
 - The outcome's counts, number of events and last event time are those of that same history. They're
   from the last moment that was reported, or from the point where the run was given up.
+- Whatever the ending, there's a time of death exactly if no reaction can fire at the outcome's counts.
+  It's the time of the event that left the system dead, or 0 if it started so.
 - A reaction's propensity, which is how often it fires, is its rate times the ways to choose its
   reactants from the current counts. That's proved to 14 digits for up to two reactant molecules and
   a rate from 1e-20 to 1e20, at any counts. For other reactions its accuracy is only tested.
@@ -257,6 +265,8 @@ With doses:
 - A dose leaves the number of events, the last event's time and the random generator as they were.
 - Until its first dose, the history is its undosed twin's, event for event. A run whose last moment
   is before that dose ends just as its twin does.
+- The time of death is that of the last event or dose that took the system from able to fire to unable,
+  or 0 if it never was able.
 - A moment has had exactly the doses that are at or before it.
 - A dose that leaves the total of the propensities as it was doesn't move the next event. After any
   other, the rest of the wait is worked out again at the new total. That this keeps the odds right is

@@ -499,6 +499,11 @@ export simd fn Model.simulate_dosing(
       and identical(result.outcome.time_of_death, first.death_by(steps_taken()))
   }
 
+  // The runs without doses need this too in a form that doesn't ask about calls.
+  claim if succeeds and doses.is_empty() {
+    identical(result.outcome.time_of_death, first.death_by(result.outcome.events))
+  }
+
   claim if succeeds {
     result.outcome.events <= cutoffs.max_events
       and result.outcome.counts.all(count => count <= cutoffs.max_count)
@@ -675,14 +680,13 @@ fn outcome(run: Trajectory, watcher: Watcher, last_moment: F64, ending: Ending) 
   last_event_time = run.last_event.time
   var time_watched = max(last_event_time, last_moment)
   if run.given > 0 { time_watched = max(time_watched, run.last_dose_time()) }
-  time_of_death: F64? = if ending is :died_out { last_event_time } else { none }
   WatchedOutcome {
     outcome: Outcome {
       ending,
       counts: run.counts,
       events: run.events,
       last_event_time,
-      time_of_death,
+      time_of_death: run.time_of_death(),
     },
     time_watched,
     tallies: watcher.tallies(time_watched),

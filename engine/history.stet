@@ -68,6 +68,7 @@ spec fn Trajectory.follows(self, before: Trajectory) -> Bool {
     and @given == before.given
     and identical(@last_event, before.wait.end)
     and identical(@last_step_time(), @last_event.time)
+    and identical(@alive_until, @last_event.time)
     and any rule in @network.rules { rule.reaction.turns(before.counts, @counts) }
 }
 
@@ -75,6 +76,7 @@ spec fn Trajectory.follows_by_dose(self, before: Trajectory, dose: Dose) -> Bool
   dose.turns(before.counts, @counts)
     and @given == before.given + 1
     and identical(@last_step_time(), dose.time)
+    and identical(@alive_until, if before.has_died_out() { before.alive_until } else { dose.time })
     and @events == before.events
     and identical(@last_event, before.last_event)
     and identical(@rng, before.rng)
@@ -100,6 +102,7 @@ spec fn Trajectory.stands_as(self, before: Trajectory) -> Bool {
     and @given == before.given
     and identical(@last_event, before.last_event)
     and identical(@wait, before.wait)
+    and identical(@time_of_death(), before.time_of_death())
 }
 
 // What `why` says of the next step is so.
@@ -163,6 +166,8 @@ pub spec fn Trajectory.time_after(self, steps: Int) -> F64 {
 
 // If the system is dead after so many steps, this is the time since which it has been.
 pub spec fn Trajectory.death_by(self, steps: Int) -> F64? {
+  opaque
+
   decreases steps
 
   if not @network.is_dead(@counts_after(steps)) { return none }
@@ -174,6 +179,20 @@ pub proof fn history_follows_the_table(first: Trajectory, steps: Int) {
   require steps >= 1
   claim if first.after(steps) is some(next) {
     first.after(steps - 1) is some(previous) and next.follows(previous)
+  }
+}
+
+pub proof fn deaths_follow_the_history(first: Trajectory, steps: Int) {
+  about first.death_by(steps)
+  claim if identical(first.alive_until, 0.0) and first.after(steps) is some(there) {
+    identical(there.time_of_death(), first.death_by(steps))
+  }
+
+  decreases steps
+
+  if steps > 0 {
+    deaths_follow_the_history(first, steps - 1)
+    history_follows_the_table(first, steps)
   }
 }
 
@@ -198,12 +217,13 @@ pub spec fn Trajectory.shows(self, time: F64, steps: Int, counts: [Size]) -> Boo
     and not there.has_another_by(time)
 }
 
-// `run` has the counts, events and last event's time that the history has after as many steps.
+// `run` has the counts, events and times that the history has after as many steps.
 pub spec fn Trajectory.leads_to(self, run: Trajectory) -> Bool {
   @after(run.steps()) is some(there)
     and there.counts == run.counts
     and there.events == run.events
     and identical(there.last_event.time, run.last_event.time)
+    and identical(there.time_of_death(), run.time_of_death())
 }
 
 // The step after these was due by `time`, and couldn't be taken for this reason.

@@ -48,6 +48,8 @@ pub type Trajectory {
   pub readonly given: Size,
   pub readonly last_event: Instant,
   pub readonly last_step: Step?,
+  // The time of the last step that found a reaction able to fire, or 0 if none has.
+  alive_until: F64,
   wait: Wait,
   propensities: SumTree,
   rng: random.Rng,
@@ -77,7 +79,7 @@ pub fn Trajectory.new(
   claim identical(result.network, network) and result.counts == counts and result.events == 0
   claim identical(result.doses, doses) and result.given == 0
   claim result.last_event.time == 0.0 and result.is_scheduled_by(random.new(seed))
-  claim not result.has_another_by(0.0)
+  claim not result.has_another_by(0.0) and identical(result.alive_until, 0.0)
 
   var rng = random.new(seed)
   propensities = all_propensities(network, counts)
@@ -91,6 +93,7 @@ pub fn Trajectory.new(
     given: 0,
     last_event,
     last_step: none,
+    alive_until: 0.0,
     wait,
     propensities,
     rng,
@@ -113,6 +116,12 @@ pub fn Trajectory.has_died_out(self) -> Bool {
   claim result == @network.is_dead(@counts)
 
   @propensities.total() == 0.0
+}
+
+pub fn Trajectory.time_of_death(self) -> F64? {
+  claim (result is not none) == @network.is_dead(@counts)
+
+  if @has_died_out() { @alive_until } else { none }
 }
 
 pub fn Trajectory.steps(self) -> Size { @events + @given }
@@ -226,6 +235,7 @@ fn Trajectory.give_dose(edit self, cutoffs: Cutoffs) -> Runaway? {
   if amount > cutoffs.max_count - @counts[species] { return :too_many_molecules(species) }
   if @is_out_of_steps() { return :too_many_events }
 
+  if not @has_died_out() { @alive_until = time }
   change = max(amount, -@counts[species])
   add_molecules(@network, species, change, edit @counts, edit @propensities)
   @given += 1
@@ -250,6 +260,7 @@ inline fn Trajectory.fire_event(edit self, cutoffs: Cutoffs) -> Runaway? {
     (old self).next_reaction() is some(reaction)
       and reaction.turns(old @counts, @counts)
       and identical(@last_event, old @wait.end)
+      and identical(@alive_until, @last_event.time)
       and @is_scheduled_by(drawn(old @rng).1)
   }
 
@@ -273,6 +284,7 @@ inline fn Trajectory.fire_event(edit self, cutoffs: Cutoffs) -> Runaway? {
   @events += 1
   @last_step = :event(chosen)
   @last_event = @wait.end
+  @alive_until = @last_event.time
   @wait = draw_wait(edit @rng, @last_event, @propensities.total())
   none
 }

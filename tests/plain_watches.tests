@@ -203,7 +203,12 @@ fn expect_plain_run(setup: Setup) {
   for at, (_, steps) in calls {
     stopped = setup.run(stop_after: at + 1)
     expect stopped.calls == whole.calls[..at + 1]
-    expect stopped.ended.outcome == Outcome { ..history[steps].outcome, ending: :stopped }
+    expect stopped.ended.outcome == Outcome {
+      ..history[steps].outcome,
+      ending: :stopped,
+      time_of_death: plain_death(setup, history[..steps + 1]),
+    }
+
     expect_ending(setup, stopped, history[..steps + 1])
   }
 }

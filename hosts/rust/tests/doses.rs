@@ -33,7 +33,7 @@ fn a_million_pulses_are_all_given_and_make_as_much_as_they_should() {
     let ended = run(&production(), 1, &pulses(1_000_000));
     let tally = &ended.tallies[0];
     assert_eq!((tally.flips, tally.time_low, tally.time_high), (2_000_000, 1e6, 1e6));
-    assert_eq!(ended.outcome.ending, Ending::DiedOut);
+    assert_eq!((ended.outcome.ending, ended.outcome.time_of_death), (Ending::DiedOut, Some(2e6)));
 
     // No random number went to a dose, so it's exactly what a steady enzyme makes in that time.
     let steady = [Dose { time: 1.0, species: ENZYME, amount: 1 }];
