@@ -1,8 +1,9 @@
 // Stays that are too short for the floats around them to show.
 
-import kinetics { Dose, Model }
+import kinetics { Cutoffs, Dose, Model, Reaction, Side }
+import random
 
-import ./recording { reaction, record_dosed, watching }
+import ./recording { Recording, reaction, record_dosed, watching }
 
 const one_day = 86_400.0
 const next_float = one_day.nextafter(F64.infinity())
@@ -33,4 +34,80 @@ test "a stop at a change adds no time to the side just entered" {
   tally = run.ended.tallies[0]
   expect tally.side == :high and tally.flips == 1 and tally.time_high == 0.0
   expect run.ended.time_watched == next_float
+}
+
+const spark: Size = 3
+const fuse: Size = 4
+
+// What makes the spark: a dose at this time, or an event at about this time.
+type Ignition = dose(F64) | event(F64)
+
+// A made-up burst of events some 1e-12 apart, which all need the spark. A seed's burst is the same
+// whenever it's lit, and goes on until it's stopped or given up.
+fn burst(seed: u64, ignition: Ignition, stop_after: Int?) -> Recording {
+  var rng = random.new(~seed)
+  start = List.filled_by(3, _ => Size(rng.below(4))) + [Size(0), 1]
+  var reactions: List<Reaction> = [reaction([spark], [spark], 1e12)]
+  for _ in 0..=rng.below(3) {
+    left = List.filled_by(rng.below(3), _ => Size(rng.below(3))) + [spark]
+    right = List.filled_by(rng.below(3), _ => Size(rng.below(3))) + [spark]
+    reactions += [reaction(left, right, 1e12), reaction(right, left, 1e12)]
+  }
+
+  watches = List.filled_by(3, species => {
+    low = start[species] - rng.below(2)
+    watching([(species, 1)], low, low + 1 + rng.below(2))
+  })
+
+  var doses = List<Dose>()
+  match ignition {
+    :dose(time) => doses.push(Dose { time, species: spark, amount: 1 })
+    :event(time) => reactions.push(reaction([fuse], [spark], 1.0 / time))
+  }
+
+  cutoffs = Cutoffs { max_count: 1000, max_events: 40 }
+  record_dosed(Model(reactions, start), [1e301], watches, doses, cutoffs, seed, stop_after)
+}
+
+// How long a watch was on each side, going by the times that its changes were reported with.
+fn reported_stays(run: Recording, watch: Int) -> [F64; 3] {
+  var spent = [0.0; 3], since = 0.0
+  for change in run.changes().filter(change => change.watch == watch) {
+    spent[Int(change.left)] += change.time - since
+    since = change.time
+  }
+
+  spent[Int(run.ended.tallies[watch].side)] += run.ended.time_watched - since
+  spent
+}
+
+// Near time 0, the reported times are fine enough to say how long each stay of a burst is.
+test "a stay is as long late in a run as it is at the start, however the run ends" (seed: u64) {
+  (soon, late) = each(
+    (Ignition.dose(1e-12), Ignition.dose(one_day)),
+    (Ignition.dose(1e-12), Ignition.dose(1e300)),
+    (Ignition.event(1e-12), Ignition.event(1e3)),
+    (Ignition.event(1e-12), Ignition.event(1e6)),
+  )
+
+  for stop_after in 1..=burst(seed, soon, none).calls.size + 1 {
+    early = burst(seed, soon, stop_after)
+    ended = burst(seed, late, stop_after).ended
+    for watch, tally in ended.tallies {
+      spent = [tally.time_low, tally.time_high, tally.time_undecided]
+      expect spent.all(time => time >= 0.0)
+      expect spent.sum().is_near(ended.time_watched, 1e-15 * ended.time_watched)
+
+      // Only the side that waited for the spark takes longer.
+      first = early.changes().first_where(change => change.watch == watch)?.left else tally.side
+      for side in Side.all.filter(side => side != first) {
+        expect spent[Int(side)].is_near(reported_stays(early, watch)[Int(side)], 1e-22)
+      }
+    }
+  }
+}
+
+test "the made-up bursts often have a watch that flips again and again" {
+  bursts = List.filled_by(100, seed => burst(u64(seed), :dose(one_day), none))
+  expect bursts.count(run => run.ended.tallies.any(tally => tally.flips >= 3)) >= 50
 }
