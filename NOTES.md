@@ -16,7 +16,7 @@ None.
    and none is made up.
 8. Watching never alters a seed's history, and a watch's changes don't depend on how often I sample,
    or on the other watches.
-9. The outcome's flips and times are those of that same history.
+9. The outcome's flips and times are those of that same history, however late in the run a stay comes.
 10. Until its first dose, a run is exactly its undosed twin.
 11. A dose isn't an event, and uses up no random number.
 12. If my system is dead when a run ends, I'm told when it died, whether an event or a wash killed it.
@@ -31,8 +31,9 @@ None.
 - A count may equal `max_count`, and a run may use exactly `max_events`.
 - A seed's history belongs to the table as written. Reordering the reactions gives another history,
   with the same odds.
-- A watch's time on a side runs between the rounded-up times that its changes are reported with. So
-  two changes may have the same time, and both count, with no time spent between them.
+- Two changes may be reported with the same time. Both count, and so does the stay between them.
+- If a run is stopped or given up with an event as the last thing that happened, every watch's last
+  stay ends at that event's true time, though the time watched is rounded up.
 - The limit on a watch's weights takes each term as it's written, even if two of them cancel. With a
   `max_count` of 0, any weights are allowed.
 - A dose that leaves the total of the rates as it was doesn't move the next event at all. Two at one

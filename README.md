@@ -142,6 +142,12 @@ at 2: 0 on
 - **The result** has the usual `outcome`, the `time_watched`, and `tallies`. The time watched is the
   later of the last event and the last moment reported, or 0 with neither. Each watch's tally has its
   final `side`, its `flips`, and its `time_low`, `time_high` and `time_undecided`.
+- **A stay on a side** runs between the true times of the events or doses that begin and end it, and
+  not the rounded ones that are reported. So a stop at a change adds no time to the side just entered.
+  The three times are never negative, and add up to the time watched but for rounding.
+- **The measure is as fine as the clock,** which keeps about 32 digits. A side's time is good to 15
+  digits, give or take some 1e-32 of the time on the clock for each event in its stays. So at time
+  86,400, a stay of 1e-12 still has about 15 digits, and one of 1e-27 may be lost.
 - **A watch is refused** if it names an unknown species, if `low` isn't below `high`, or if the sizes
   of its weights, added up and multiplied by `max_count`, exceed 2^62.
 
@@ -250,8 +256,9 @@ With watches:
 - A sample comes after the changes of every event that it includes, and before any other.
 - After a stop at a change there's no further call, and the outcome stands just after that event.
 - Each final side and number of flips is that of the same history, up to the outcome's last event.
-  The time on a side is the sum, in floats, of the stays on it, up to the time watched. A stay runs
-  between its changes' reported times, so a very short one late in a run is only roughly measured.
+  The time on a side is the sum of the stays on it. Each runs between its events' unrounded times on
+  the clock, and the last one ends at the later of the last event and the last moment reported. How
+  accurately the clock subtracts and adds those times is only tested.
 - A run that's otherwise sound is refused exactly if a watch has a fault. The refusal gives the first
   fault of the first such watch, and comes before any callback.
 
@@ -291,7 +298,8 @@ The proofs take these as they are:
 - **That all this gives the right odds,** which also depends on the random generator and on `ln`.
   Generated tables are compared with the textbook method event by event, with few molecules and with
   many, and simple models with their known distributions. Both are done with doses too.
-- **That a watch's three times add up** to the time watched, to 15 digits.
+- **A watch's times.** That none is negative, that the three add up to the time watched to 15 digits,
+  and that a very short stay is as long late in a run as it is at the start.
 - **That a run with watches or doses calls your callback for its samples and changes, and nothing
   else.** It's proved that those are right, and that a stop ends the calls. To test the rest, generated
   runs are compared with a plain model call by call, and stopped at each call.

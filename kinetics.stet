@@ -7,6 +7,7 @@ part callback
 must not panic
 
 import ./engine/dose
+import ./engine/instant { Instant }
 import ./engine/network { Network }
 import ./engine/rule
 import ./engine/trajectory {
@@ -14,7 +15,7 @@ import ./engine/trajectory {
 }
 import ./engine/watch
 import ./engine/watcher {
-  Watcher, changes_by, is_change, is_tally, watcher_is_ready, watcher_keeps_up,
+  Watcher, changes_by, end_of_watching, is_change, is_tally, watcher_is_ready, watcher_keeps_up,
   watcher_starts_right,
 }
 
@@ -384,10 +385,12 @@ export fn Model.simulate_watching(
 
   claim if watches.is_empty() { report_change never called }
 
-  // The sides, flips and times are the history's, up to the end of the time watched.
+  // The sides, flips and times are the history's, by its true times, up to the end of the time
+  // watched.
   claim if succeeds {
+    end = end_of_watching(first, result.outcome.events, times.get(report.calls.size - 1) else 0.0)
     result.tallies.size == watches.size and every position, tally in result.tallies {
-      is_tally(tally, first, watches[position], result.outcome.events, result.time_watched)
+      is_tally(tally, first, watches[position], result.outcome.events, end)
     }
   }
 
@@ -556,10 +559,12 @@ export simd fn Model.simulate_dosing(
 
   claim if watches.is_empty() { report_change never called }
 
-  // The sides, flips and times are the history's, up to the end of the time watched.
+  // The sides, flips and times are the history's, by its true times, up to the end of the time
+  // watched.
   claim if succeeds {
+    end = end_of_watching(first, steps_taken(), times.get(report.calls.size - 1) else 0.0)
     result.tallies.size == watches.size and every position, tally in result.tallies {
-      is_tally(tally, first, watches[position], steps_taken(), result.time_watched)
+      is_tally(tally, first, watches[position], steps_taken(), end)
     }
   }
 
@@ -680,6 +685,10 @@ fn outcome(run: Trajectory, watcher: Watcher, last_moment: F64, ending: Ending) 
   last_event_time = run.last_event.time
   var time_watched = max(last_event_time, last_moment)
   if run.given > 0 { time_watched = max(time_watched, run.last_dose_time()) }
+
+  // If an event came last, the stays end at its true time, which `time_watched` rounds up.
+  last_step = run.last_step_instant()
+  end = if last_step.time > last_moment { last_step } else { Instant.at(last_moment) }
   WatchedOutcome {
     outcome: Outcome {
       ending,
@@ -689,7 +698,7 @@ fn outcome(run: Trajectory, watcher: Watcher, last_moment: F64, ending: Ending) 
       time_of_death: run.time_of_death(),
     },
     time_watched,
-    tallies: watcher.tallies(time_watched),
+    tallies: watcher.tallies(end),
   }
 }
 

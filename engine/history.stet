@@ -40,7 +40,7 @@ spec fn Trajectory.waits(self, from: Instant, length: F64) -> Bool {
 spec fn Trajectory.goes_on_with(self, wait: Wait, time: F64) -> Bool {
   if @propensities.total() == wait.pace { return identical(@wait, wait) }
 
-  elapsed = wait.from.until(time)
+  elapsed = wait.from.until(Instant.at(time))
   @waits(
     Instant.at(time),
     if elapsed == 0.0 { wait.length } else { wait.length - elapsed * wait.pace },
@@ -67,7 +67,7 @@ spec fn Trajectory.follows(self, before: Trajectory) -> Bool {
   @events == before.events + 1
     and @given == before.given
     and identical(@last_event, before.wait.end)
-    and identical(@last_step_time(), @last_event.time)
+    and identical(@last_step_instant(), @last_event)
     and identical(@alive_until, @last_event.time)
     and any rule in @network.rules { rule.reaction.turns(before.counts, @counts) }
 }
@@ -75,7 +75,7 @@ spec fn Trajectory.follows(self, before: Trajectory) -> Bool {
 spec fn Trajectory.follows_by_dose(self, before: Trajectory, dose: Dose) -> Bool {
   dose.turns(before.counts, @counts)
     and @given == before.given + 1
-    and identical(@last_step_time(), dose.time)
+    and identical(@last_step_instant(), Instant.at(dose.time))
     and identical(@alive_until, if before.has_died_out() { before.alive_until } else { dose.time })
     and @events == before.events
     and identical(@last_event, before.last_event)
@@ -101,6 +101,7 @@ spec fn Trajectory.stands_as(self, before: Trajectory) -> Bool {
     and @events == before.events
     and @given == before.given
     and identical(@last_event, before.last_event)
+    and identical(@last_step_instant(), before.last_step_instant())
     and identical(@wait, before.wait)
     and identical(@time_of_death(), before.time_of_death())
 }
@@ -160,9 +161,12 @@ pub spec fn Trajectory.counts_after(self, steps: Int) -> [Size] {
   if @after(steps) is some(there) { there.counts } else { [] }
 }
 
-pub spec fn Trajectory.time_after(self, steps: Int) -> F64 {
-  if @after(steps) is some(there) { there.last_step_time() } else { F64.infinity() }
+// The true time of the last of these steps.
+pub spec fn Trajectory.instant_after(self, steps: Int) -> Instant {
+  if @after(steps) is some(there) { there.last_step_instant() } else { Instant.at(F64.infinity()) }
 }
+
+pub spec fn Trajectory.time_after(self, steps: Int) -> F64 { @instant_after(steps).time }
 
 // If the system is dead after so many steps, this is the time since which it has been.
 pub spec fn Trajectory.death_by(self, steps: Int) -> F64? {
@@ -223,6 +227,7 @@ pub spec fn Trajectory.leads_to(self, run: Trajectory) -> Bool {
     and there.counts == run.counts
     and there.events == run.events
     and identical(there.last_event.time, run.last_event.time)
+    and identical(there.last_step_instant(), run.last_step_instant())
     and identical(there.time_of_death(), run.time_of_death())
 }
 

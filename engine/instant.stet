@@ -5,14 +5,16 @@
 // nothing, and the clock would stall.
 //
 // `time` is the instant rounded up, so a moment has reached the instant exactly if it's >= `time`.
-pub type Instant { pub readonly time: F64, nearest: F64, remainder: F64 }
+pub type Instant { pub readonly time: F64, pub readonly nearest: F64, remainder: F64 }
 
 pub fn Instant.start() -> Instant { Instant.at(0.0) }
 
 pub fn Instant.at(time: F64) -> Instant { Instant { time, nearest: time, remainder: 0.0 } }
 
-// Returns how long it is from this instant to `time`.
-pub fn Instant.until(self, time: F64) -> F64 { (time - @nearest) - @remainder }
+// Returns how long it is from this instant to `later`.
+pub fn Instant.until(self, later: Instant) -> F64 {
+  (later.nearest - @nearest) + (later.remainder - @remainder)
+}
 
 // Returns the instant that's `wait` later. An infinite wait gives a time that never comes.
 pub fn Instant.plus(self, wait: F64) -> Instant {

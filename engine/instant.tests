@@ -55,4 +55,26 @@ test "the time is the first float that isn't before the exact sum" (waits: List<
   }
 }
 
+test "the time between two instants is that of the waits between them" (waits: List<(u32, u8)>) {
+  from = Instant.start().plus(each(0.0, 1e16, 1e22, 1e300)).plus(12_345.0)
+  var now = from, exact = 0
+  for (digits, scale) in waits {
+    wait = Int(digits) >> (scale % 32)
+    before = now
+    now = now.plus(F64(wait))
+    exact += wait
+    expect before.until(now) == F64(wait) and from.until(now) == F64(exact)
+  }
+}
+
+test "the time until a later instant is never negative" (waits: List<F64>) {
+  var now = Instant.start()
+  for wait in waits {
+    next = now.plus(wait.abs())
+    if not next.time.is_finite() { continue }
+    expect now.until(next) >= 0.0 and next.until(Instant.at(next.time)) >= 0.0
+    now = next
+  }
+}
+
 fn whole(time: F64) -> Int { time.floor().to_int() else panic("the sum is below 2^63") }

@@ -88,7 +88,7 @@ fn expect_textbook_history(
     expect not trajectory.has_died_out() or trajectory.given < doses.size
     expect trajectory.step(no_cutoffs) is none
     expect trajectory.counts == point.counts
-    expect trajectory.last_step_time().is_near(point.time, 1e-12 * point.time)
+    expect trajectory.last_step_instant().time.is_near(point.time, 1e-12 * point.time)
   }
 
   if history.size < length { expect trajectory.has_died_out() }

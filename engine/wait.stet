@@ -29,7 +29,8 @@ pub fn Wait.with_pace(self, pace: F64, time: F64) -> Wait {
   if pace == @pace { return self }
 
   // Nothing is used up in no time, even at an infinite pace.
-  elapsed = @from.until(time)
+  now = Instant.at(time)
+  elapsed = @from.until(now)
   left = if elapsed == 0.0 { @length } else { @length - elapsed * @pace }
-  Wait(Instant.at(time), left, pace)
+  Wait(now, left, pace)
 }

@@ -2,6 +2,7 @@
 
 part reading
 
+import ./instant { Instant }
 import ./rule { Species }
 
 pub data Term { species: Species, weight: Int }
@@ -49,25 +50,41 @@ pub fn Watch.next_side(self, side: Side, reading: Int) -> Side {
   if reading <= @low { :low } else if reading >= @high { :high } else { side }
 }
 
-// What a watch has seen. Only changes from low to high and from high to low are flips.
+// What a watch has seen. Only changes from low to high and from high to low are flips. A stay on a
+// side runs between the true times of the events or doses that begin and end it.
 pub data Tally { side: Side, flips: Size, time_low: F64, time_high: F64, time_undecided: F64 }
 
-pub fn Tally.new(side: Side) -> Tally {
-  Tally { side, flips: 0, time_low: 0.0, time_high: 0.0, time_undecided: 0.0 }
+// A tally that's still being kept. Each side has a clock that runs while the watch is on it, since
+// a float that held a long stay would lose the short ones that were added to it.
+pub data RunningTally { side: Side, flips: Size, low: Instant, high: Instant, undecided: Instant }
+
+pub fn RunningTally.new(side: Side) -> RunningTally {
+  start = Instant.start()
+  RunningTally { side, flips: 0, low: start, high: start, undecided: start }
 }
 
 // Adds to the time spent on the side that the watch is on.
-pub fn Tally.stay(edit self, duration: F64) {
+pub fn RunningTally.stay(edit self, duration: F64) {
   match @side {
-    :low => @time_low += duration
-    :high => @time_high += duration
-    :undecided => @time_undecided += duration
+    :low => @low = @low.plus(duration)
+    :high => @high = @high.plus(duration)
+    :undecided => @undecided = @undecided.plus(duration)
   }
 }
 
-pub fn Tally.enter(edit self, side: Side) {
+pub fn RunningTally.enter(edit self, side: Side) {
   proved require @flips < 1 << 56
 
   if (@side, side) is (:low, :high) | (:high, :low) { @flips += 1 }
   @side = side
+}
+
+pub fn RunningTally.rounded(self) -> Tally {
+  Tally {
+    side: @side,
+    flips: @flips,
+    time_low: @low.nearest,
+    time_high: @high.nearest,
+    time_undecided: @undecided.nearest,
+  }
 }

@@ -32,12 +32,20 @@ test "the largest weights fit only if there can be no molecules" {
 }
 
 test "leaving undecided isn't a flip, and each side keeps its own time" {
-  var tally = Tally(:undecided)
+  var tally = RunningTally(:undecided)
   for (duration, side) in [(1.0, Side.high), (2.0, Side.low), (4.0, Side.high), (8.0, Side.low)] {
     tally.stay(duration)
     tally.enter(side)
   }
 
-  expect tally
+  expect tally.rounded()
     == Tally { side: :low, flips: 3, time_low: 4.0, time_high: 10.0, time_undecided: 1.0 }
+}
+
+test "stays that are each too short to show beside a long one still add up" {
+  var tally = RunningTally(each(Side.all))
+  tally.stay(1e16)
+  for _ in 0..1000 { tally.stay(0.25) }
+  total = tally.rounded()
+  expect total.time_low + total.time_high + total.time_undecided == 1e16 + 250.0
 }

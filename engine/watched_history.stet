@@ -24,37 +24,53 @@ spec fn flips_by(first: Trajectory, watch: Watch, steps: Int) -> Int {
   flips_by(first, watch, steps - 1) + Int(sides is (:low, :high) | (:high, :low))
 }
 
-spec fn last_change_by(first: Trajectory, watch: Watch, steps: Int) -> F64 {
+spec fn last_change_by(first: Trajectory, watch: Watch, steps: Int) -> Instant {
   decreases steps
 
-  if steps <= 0 { return 0.0 }
-  if changes_at(first, watch, steps) { return first.time_after(steps) }
+  if steps <= 0 { return Instant.start() }
+  if changes_at(first, watch, steps) { return first.instant_after(steps) }
   last_change_by(first, watch, steps - 1)
 }
 
 // The total length of the stays on `side` that one of these steps has ended.
-spec fn past_stays(first: Trajectory, watch: Watch, steps: Int, side: Side) -> F64 {
+spec fn past_stays(first: Trajectory, watch: Watch, steps: Int, side: Side) -> Instant {
   decreases steps
 
-  if steps <= 0 { return 0.0 }
+  if steps <= 0 { return Instant.start() }
   earlier = past_stays(first, watch, steps - 1, side)
   if not changes_at(first, watch, steps) or side_after(first, watch, steps - 1) != side {
     return earlier
   }
 
-  earlier + (first.time_after(steps) - last_change_by(first, watch, steps - 1))
+  earlier.plus(last_change_by(first, watch, steps - 1).until(first.instant_after(steps)))
 }
 
-// This is the watch's tally at the time `end`, after so many steps.
-pub spec fn is_tally(tally: Tally, first: Trajectory, watch: Watch, steps: Int, end: F64) -> Bool {
+// Watching ends at the last moment that was reported, or at the last step if that's later.
+pub spec fn end_of_watching(first: Trajectory, steps: Int, last_moment: F64) -> Instant {
+  if first.time_after(steps) > last_moment {
+    first.instant_after(steps)
+  } else {
+    Instant.at(last_moment)
+  }
+}
+
+// This is the watch's tally at `end`, after so many steps.
+pub spec fn is_tally(
+  tally: Tally,
+  first: Trajectory,
+  watch: Watch,
+  steps: Int,
+  end: Instant,
+) -> Bool {
   opaque
 
   tally.side == side_after(first, watch, steps)
     and tally.flips == flips_by(first, watch, steps)
     and every side: Side {
       past = past_stays(first, watch, steps, side)
-      latest = end - last_change_by(first, watch, steps)
-      identical(time_on(tally, side), if side == tally.side { past + latest } else { past })
+      latest = last_change_by(first, watch, steps).until(end)
+      total = if side == tally.side { past.plus(latest) } else { past }
+      identical(time_on(tally, side), total.nearest)
     }
 }
 
@@ -100,7 +116,7 @@ spec fn Standing.is_after(self, first: Trajectory, watch: Watch, steps: Int) -> 
     and @tally.flips == flips_by(first, watch, steps)
     and identical(@since, last_change_by(first, watch, steps))
     and every side: Side {
-      identical(time_on(@tally, side), past_stays(first, watch, steps, side))
+      identical(clock_of(@tally, side), past_stays(first, watch, steps, side))
     }
 }
 
@@ -126,7 +142,7 @@ pub proof fn tallies_are_right(
   tallies: [Tally],
   first: Trajectory,
   steps: Int,
-  end: F64,
+  end: Instant,
 ) {
   about watcher.is_after(first, steps), watcher.has_tallies(tallies, end)
   claim if watcher.is_after(first, steps) and watcher.has_tallies(tallies, end) {
@@ -138,7 +154,7 @@ pub proof fn tallies_are_right(
 
 pub proof fn watcher_keeps_up(before: Watcher, after: Watcher, first: Trajectory, step: Int) {
   require step >= 1, before.is_after(first, step - 1)
-  require after.follows(before, first.time_after(step)), after.counts == first.counts_after(step)
+  require after.follows(before, first.instant_after(step)), after.counts == first.counts_after(step)
 
   spec earlier = changes_by(first, after.watches, step - 1)
   claim after.is_after(first, step)

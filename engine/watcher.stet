@@ -2,11 +2,12 @@
 
 part watcher_spec, watched_history
 
+import ./instant { Instant }
 import ./rule { Rule, Species }
 import ./trajectory { Trajectory }
 import ./watch {
-  Side, Tally, Watch, sum_is_bounded, sum_moves_by_weight, valid_watch_can_read, weight_is_bounded,
-  weight_of, weighted_sum,
+  RunningTally, Side, Tally, Watch, sum_is_bounded, sum_moves_by_weight, valid_watch_can_read,
+  weight_is_bounded, weight_of, weighted_sum,
 }
 
 // An event or a dose took a watch from one side to another.
@@ -21,11 +22,11 @@ pub data Change {
 }
 
 // A watch's tally as of its last change, and when that was.
-data Standing { tally: Tally, since: F64 }
+data Standing { tally: RunningTally, since: Instant }
 
-fn Standing.until(self, time: F64) -> Tally {
+fn Standing.until(self, end: Instant) -> RunningTally {
   var tally = @tally
-  tally.stay(time - @since)
+  tally.stay(@since.until(end))
   tally
 }
 
@@ -67,8 +68,8 @@ pub fn Watcher.new(watches: [Watch], counts: [Size], max_count: Size) -> Watcher
   readings = watches.map(watch => watch.reading(counts))
   standings = List.filled_by(watches.size, position => {
     Standing {
-      tally: Tally(watches[position].next_side(:undecided, readings[position])),
-      since: 0.0,
+      tally: RunningTally(watches[position].next_side(:undecided, readings[position])),
+      since: Instant.start(),
     }
   })
 
@@ -131,26 +132,26 @@ pub inline fn Watcher.follow(edit self, run: Trajectory) {
   proved require @is_ready() and run.records_step_from(@counts)
   proved require every count in run.counts { count <= @max_count }
   claim @counts == run.counts and @max_count == old @max_count
-  claim @follows(old self, run.last_step_time())
+  claim @follows(old self, run.last_step_instant())
 
   match run.last_step else panic("no step has been taken") {
-    :event(fired) => @follow_event(run.network.rules[fired], run.last_event.time)
-    :dose(species, change) => @follow_dose(species, change, run.last_dose_time())
+    :event(fired) => @follow_event(run.network.rules[fired], run.last_event)
+    :dose(species, change) => @follow_dose(species, change, Instant.at(run.last_dose_time()))
   }
 }
 
-fn Watcher.follow_dose(edit self, species: Species, change: Int, time: F64) {
+fn Watcher.follow_dose(edit self, species: Species, change: Int, now: Instant) {
   proved require @is_ready()
   proved require species < @counts.size and 0 <= @counts[species] + change <= @max_count
   claim @counts == (old @counts).with_item_at(species, (old @counts)[species] + change)
-  claim @max_count == old @max_count and @follows(old self, time)
+  claim @max_count == old @max_count and @follows(old self, now)
 
   @candidates.clear()
   @move_readings(species, change)
-  @decide_sides(time)
+  @decide_sides(now)
 }
 
-fn Watcher.follow_event(edit self, rule: Rule, time: F64) {
+fn Watcher.follow_event(edit self, rule: Rule, now: Instant) {
   proved require @is_ready() and rule.reaction.is_valid(@counts.size)
   proved require every species in 0..@counts.size {
     0 <= @counts[species] + rule.reaction.net_change(species) <= @max_count
@@ -161,7 +162,7 @@ fn Watcher.follow_event(edit self, rule: Rule, time: F64) {
     count == (old @counts)[species] + rule.reaction.net_change(species)
   }
 
-  claim @follows(old self, time)
+  claim @follows(old self, now)
 
   @candidates.clear()
   for species, change in rule.changes {
@@ -175,7 +176,7 @@ fn Watcher.follow_event(edit self, rule: Rule, time: F64) {
   }
 
   // Sides are only decided now, since one species may have undone what another did to a reading.
-  @decide_sides(time)
+  @decide_sides(now)
 }
 
 fn Watcher.move_readings(edit self, species: Species, change: Int) {
@@ -216,10 +217,10 @@ fn Watcher.move_readings(edit self, species: Species, change: Int) {
   }
 }
 
-fn Watcher.decide_sides(edit self, time: F64) {
+fn Watcher.decide_sides(edit self, now: Instant) {
   proved require @has_every_candidate()
   proved require every standing in @standings { standing.tally.flips < 1 << 56 }
-  claim @follows(old self, time)
+  claim @follows(old self, now)
 
   @changes.clear()
   @candidates.sort()
@@ -227,28 +228,28 @@ fn Watcher.decide_sides(edit self, time: F64) {
     invariant every other, watch in @watches {
       before = (old @standings)[other]
       if at > 0 and other <= @candidates[at - 1] {
-        @standings[other].follows(before, watch.side_given(before.tally.side, @counts), time)
+        @standings[other].follows(before, watch.side_given(before.tally.side, @counts), now)
       } else {
         identical(@standings[other], before)
       }
     }
 
-    invariant are_changes(@changes, old @standings, @standings, time)
+    invariant are_changes(@changes, old @standings, @standings, now.time)
 
     left = @standings[position].tally.side
     entered = @watches[position].next_side(left, @readings[position])
     if entered == left { continue }
 
-    var tally = @standings[position].until(time)
+    var tally = @standings[position].until(now)
     tally.enter(entered)
-    @standings[position] = Standing { tally, since: time }
-    @changes.push(Change { time, watch: position, left, entered })
+    @standings[position] = Standing { tally, since: now }
+    @changes.push(Change { time: now.time, watch: position, left, entered })
   }
 }
 
-// Each watch's tally at `time`, if no step has come since the last one.
-pub fn Watcher.tallies(self, time: F64) -> List<Tally> {
-  claim @has_tallies(result, time)
+// Each watch's tally at `end`, if no step has come since the last one.
+pub fn Watcher.tallies(self, end: Instant) -> List<Tally> {
+  claim @has_tallies(result, end)
 
-  @standings.map(standing => standing.until(time))
+  @standings.map(standing => standing.until(end).rounded())
 }

@@ -47,42 +47,48 @@ spec fn time_on(tally: Tally, side: Side) -> F64 {
   }
 }
 
+spec fn clock_of(tally: RunningTally, side: Side) -> Instant {
+  match side {
+    :low => tally.low
+    :high => tally.high
+    :undecided => tally.undecided
+  }
+}
+
 pub spec fn Watcher.is_fresh(self) -> Bool {
   every position, standing in @standings {
     standing.tally.side == @watches[position].side_given(:undecided, @counts)
       and standing.tally.flips == 0
-      and identical(standing.since, 0.0)
-      and every side: Side { identical(time_on(standing.tally, side), 0.0) }
+      and identical(standing.since, Instant.start())
+      and every side: Side { identical(clock_of(standing.tally, side), Instant.start()) }
   }
 }
 
 // Each tally is the watch's at its last change, with the time from then to `end` added to its side.
-pub spec fn Watcher.has_tallies(self, tallies: [Tally], end: F64) -> Bool {
+pub spec fn Watcher.has_tallies(self, tallies: [Tally], end: Instant) -> Bool {
   tallies.size == @standings.size and every position, standing in @standings {
     tally = tallies[position]
     tally.side == standing.tally.side and tally.flips == standing.tally.flips and every side: Side {
-      past = time_on(standing.tally, side)
-      identical(
-        time_on(tally, side),
-        if side == tally.side { past + (end - standing.since) } else { past },
-      )
+      past = clock_of(standing.tally, side)
+      total = if side == tally.side { past.plus(standing.since.until(end)) } else { past }
+      identical(time_on(tally, side), total.nearest)
     }
   }
 }
 
-// This is what `before` becomes, after a step at `time` that leaves the watch on `side`.
-spec fn Standing.follows(self, before: Standing, side: Side, time: F64) -> Bool {
+// This is what `before` becomes, after a step at `now` that leaves the watch on `side`.
+spec fn Standing.follows(self, before: Standing, side: Side, now: Instant) -> Bool {
   left = before.tally.side
   if side == left { return identical(self, before) }
 
   @tally.side == side
     and @tally.flips == before.tally.flips + Int(left != :undecided)
-    and identical(@since, time)
+    and identical(@since, now)
     and every each: Side {
-      earlier = time_on(before.tally, each)
+      earlier = clock_of(before.tally, each)
       identical(
-        time_on(@tally, each),
-        if each == left { earlier + (time - before.since) } else { earlier },
+        clock_of(@tally, each),
+        if each == left { earlier.plus(before.since.until(now)) } else { earlier },
       )
     }
 }
@@ -110,12 +116,12 @@ spec fn are_changes(changes: [Change], before: [Standing], after: [Standing], ti
     }
 }
 
-// This is what `before` becomes, after a step at `time` that leaves this watcher's counts.
-pub spec fn Watcher.follows(self, before: Watcher, time: F64) -> Bool {
+// This is what `before` becomes, after a step at `now` that leaves this watcher's counts.
+pub spec fn Watcher.follows(self, before: Watcher, now: Instant) -> Bool {
   identical(@watches, before.watches)
-    and are_changes(@changes, before.standings, @standings, time)
+    and are_changes(@changes, before.standings, @standings, now.time)
     and every position, watch in @watches {
       earlier = before.standings[position]
-      @standings[position].follows(earlier, watch.side_given(earlier.tally.side, @counts), time)
+      @standings[position].follows(earlier, watch.side_given(earlier.tally.side, @counts), now)
     }
 }

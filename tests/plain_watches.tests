@@ -4,6 +4,9 @@
 import kinetics { Change, Cutoffs, Dose, Ending, Model, Outcome, Reaction, Side, Tally, Watch }
 import random
 
+import /engine/instant { Instant }
+import /engine/network { Network }
+import /engine/trajectory { Trajectory }
 import ./recording { Call, Recording, record, record_dosed, watching }
 
 data Setup {
@@ -16,8 +19,8 @@ data Setup {
   doses: List<Dose> = [],
 }
 
-// Where the history is just after an event or a dose.
-data Point { time: F64, outcome: Outcome }
+// Where the history is just after an event or a dose, whose true time is `time - rounding`.
+data Point { time: F64, rounding: F64 = 0.0, outcome: Outcome }
 
 // There are few species and few molecules, and the levels are near the first reading. So watches
 // change often, and often at the same event.
@@ -102,6 +105,14 @@ fn plain_history(setup: Setup) -> List<Point> {
     history.push(Point { time: dose.time, outcome: end })
   }
 
+  // A run never tells an event's true time, so that comes from the engine's own clock.
+  network = Network(setup.reactions, 4)
+  var clock = Trajectory(network, history[0].outcome.counts, setup.seed, setup.doses)
+  for edit point in history[1..] {
+    expect clock.step(setup.cutoffs) is none and clock.last_step_instant().time == point.time
+    point.rounding = clock.last_step_instant().until(Instant.at(point.time))
+  }
+
   history
 }
 
@@ -116,14 +127,16 @@ fn plain_side(watch: Watch, history: [Point]) -> Side {
   :undecided
 }
 
-fn plain_tally(watch: Watch, history: [Point], end: F64) -> Tally {
+fn plain_tally(watch: Watch, history: [Point], end: Point) -> Tally {
   sides = List.filled_by(history.size, at => plain_side(watch, history[..at + 1]))
-  var spent = [0.0; 3]
+  var reported = [0.0; 3], rounding = [0.0; 3]
   for at, side in sides {
-    until = if at + 1 < history.size { history[at + 1].time } else { end }
-    spent[Int(side)] += until - history[at].time
+    until = history.get(at + 1) else end
+    reported[Int(side)] += until.time - history[at].time
+    rounding[Int(side)] += until.rounding - history[at].rounding
   }
 
+  spent = Side.all.map(side => reported[Int(side)] - rounding[Int(side)])
   var decided = sides.filter(side => side != :undecided)
   decided.dedup()
   Tally {
@@ -175,20 +188,21 @@ fn plain_calls(setup: Setup, history: [Point]) -> List<(Call, Int)> {
 }
 
 fn expect_ending(setup: Setup, run: Recording, history: [Point]) {
-  var end = history[history.size - 1].time
+  var end = history[history.size - 1]
   for (occasion, _) in run.calls {
-    if occasion is :sample(time) { end = max(end, time) }
+    if occasion is :sample(time) and time >= end.time { end = Point { time, outcome: end.outcome } }
   }
 
   expect run.ended.outcome.time_of_death == plain_death(setup, history)
-  expect run.ended.time_watched == end and run.ended.tallies.size == setup.watches.size
+  expect run.ended.time_watched == end.time and run.ended.tallies.size == setup.watches.size
   for position, tally in run.ended.tallies {
     plain = plain_tally(setup.watches[position], history, end)
     expect tally.side == plain.side and tally.flips == plain.flips
-    expect tally.time_low.is_near(plain.time_low, 1e-15 * end)
-    expect tally.time_high.is_near(plain.time_high, 1e-15 * end)
-    expect tally.time_undecided.is_near(plain.time_undecided, 1e-15 * end)
-    expect (tally.time_low + tally.time_high + tally.time_undecided).is_near(end, 1e-15 * end)
+    expect tally.time_low.is_near(plain.time_low, 1e-15 * plain.time_low)
+    expect tally.time_high.is_near(plain.time_high, 1e-15 * plain.time_high)
+    expect tally.time_undecided.is_near(plain.time_undecided, 1e-15 * plain.time_undecided)
+    total = tally.time_low + tally.time_high + tally.time_undecided
+    expect total.is_near(end.time, 1e-15 * end.time)
   }
 }
 

@@ -1,6 +1,6 @@
 // Stays that are too short for the floats around them to show.
 
-import kinetics { Cutoffs, Dose, Model, Reaction, Side }
+import kinetics { Change, Cutoffs, Dose, Model, Reaction, Side }
 import random
 
 import ./recording { Recording, reaction, record_dosed, watching }
@@ -69,15 +69,16 @@ fn burst(seed: u64, ignition: Ignition, stop_after: Int?) -> Recording {
   record_dosed(Model(reactions, start), [1e301], watches, doses, cutoffs, seed, stop_after)
 }
 
-// How long a watch was on each side, going by the times that its changes were reported with.
-fn reported_stays(run: Recording, watch: Int) -> [F64; 3] {
-  var spent = [0.0; 3], since = 0.0
-  for change in run.changes().filter(change => change.watch == watch) {
-    spent[Int(change.left)] += change.time - since
+// How long a watch that starts on `first` is on each side by `end`, going by its changes' times.
+fn reported_stays(first: Side, changes: [Change], end: F64) -> [F64; 3] {
+  var spent = [0.0; 3], side = first, since = 0.0
+  for change in changes.filter(change => change.time <= end) {
+    spent[Int(side)] += change.time - since
+    side = change.entered
     since = change.time
   }
 
-  spent[Int(run.ended.tallies[watch].side)] += run.ended.time_watched - since
+  spent[Int(side)] += end - since
   spent
 }
 
@@ -90,8 +91,9 @@ test "a stay is as long late in a run as it is at the start, however the run end
     (Ignition.event(1e-12), Ignition.event(1e6)),
   )
 
-  for stop_after in 1..=burst(seed, soon, none).calls.size + 1 {
-    early = burst(seed, soon, stop_after)
+  early = burst(seed, soon, none).changes()
+  for stop_after in 1..=early.size + 1 {
+    early_end = burst(seed, soon, stop_after).ended.time_watched
     ended = burst(seed, late, stop_after).ended
     for watch, tally in ended.tallies {
       spent = [tally.time_low, tally.time_high, tally.time_undecided]
@@ -99,9 +101,11 @@ test "a stay is as long late in a run as it is at the start, however the run end
       expect spent.sum().is_near(ended.time_watched, 1e-15 * ended.time_watched)
 
       // Only the side that waited for the spark takes longer.
-      first = early.changes().first_where(change => change.watch == watch)?.left else tally.side
+      changes = early.filter(change => change.watch == watch)
+      first = changes.first()?.left else tally.side
+      expected = reported_stays(first, changes, early_end)
       for side in Side.all.filter(side => side != first) {
-        expect spent[Int(side)].is_near(reported_stays(early, watch)[Int(side)], 1e-22)
+        expect spent[Int(side)].is_near(expected[Int(side)], 1e-22)
       }
     }
   }
