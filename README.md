@@ -83,7 +83,16 @@ the ending. It's the time of the last event or dose that took the system from ab
 or 0 if it never was able. An event's time is rounded up, as `last_event_time` is.
 
 This callback only runs at your moments, so it's the cutoffs that end a system that explodes between
-two of them. Counts and cutoffs can be up to 2^56.
+two of them. Counts and cutoffs can be up to 2^56. For "no limit" on counts, events or both, ask for
+that by its name, `stet_kinetics::HIGHEST_CUTOFF`:
+
+    let cutoffs = Cutoffs { max_count: HIGHEST_CUTOFF, max_events: HIGHEST_CUTOFF };
+
+A system that explodes may then run for years. With that `max_count`, the sizes of a watch's weights can
+add up to 64 at most.
+
+The crate refuses a larger number ahead of every other check, and says that it "isn't a Size". From 2^63
+on, its message shows your number minus 2^64. So "-1 isn't a Size" means that you gave `usize::MAX`.
 
 A small model runs at ten million events a second or more. For each species that an event changes,
 it works out again every reaction that needs that species. So a table of a million reactions runs at

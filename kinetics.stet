@@ -30,6 +30,9 @@ pub type Tally = watch.Tally
 pub type Change = watcher.Change
 pub type Dose = dose.Dose
 
+// The highest that `max_count` or `max_events` can be, which is 2^56. Give it for "no limit".
+export const highest_cutoff: Size = Size.largest()
+
 // Why a table of reactions was refused. Each case has the reaction's position in the table.
 pub type BadModel = bad_rate(Size) | unknown_species(Size)
 

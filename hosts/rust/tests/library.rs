@@ -2,9 +2,10 @@
 use std::thread;
 use stet_kinetics::{
     stet, BadModel, BadRun, Control, Cutoffs, Ending, Model, Outcome, Reaction, Runaway,
+    HIGHEST_CUTOFF,
 };
 
-const GENEROUS: Cutoffs = Cutoffs { max_count: 1 << 56, max_events: 1 << 56 };
+const GENEROUS: Cutoffs = Cutoffs { max_count: HIGHEST_CUTOFF, max_events: HIGHEST_CUTOFF };
 
 fn reaction(reactants: &[usize], products: &[usize], rate: f64) -> Reaction {
     Reaction { reactants: reactants.to_vec(), products: products.to_vec(), rate }
