@@ -240,9 +240,10 @@ fn Watcher.decide_sides(edit self, now: Instant) {
     entered = @watches[position].next_side(left, @readings[position])
     if entered == left { continue }
 
-    var tally = @standings[position].until(now)
-    tally.enter(entered)
-    @standings[position] = Standing { tally, since: now }
+    edit standing = @standings[position]
+    standing.tally.stay(standing.since.until(now))
+    standing.tally.enter(entered)
+    standing.since = now
     @changes.push(Change { time: now.time, watch: position, left, entered })
   }
 }
