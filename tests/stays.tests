@@ -3,7 +3,7 @@
 import kinetics { Change, Cutoffs, Dose, Model, Reaction, Side }
 import random
 
-import ./recording { Recording, reaction, record_dosed, watching }
+import ./recording { Recording, reaction, record_dosed, rounded, watching }
 
 const one_day = 86_400.0
 const next_float = one_day.nextafter(F64.infinity())
@@ -114,4 +114,11 @@ test "a stay is as long late in a run as it is at the start, however the run end
 test "the made-up bursts often have a watch that flips again and again" {
   bursts = List.filled_by(100, seed => burst(u64(seed), :dose(one_day), none))
   expect bursts.count(run => run.ended.tallies.any(tally => tally.flips >= 3)) >= 50
+}
+
+test "stays that round up to more than the largest float still add up to the time watched" {
+  decay = Model([reaction([0], [], 1.0)], [0])
+  doses = [Dose { time: 6.979562723264038e307, species: 0, amount: 1 }]
+  tally = record_dosed(decay, [F64.max_value()], [watching([(0, 1)], 0, 1)], doses).ended.tallies[0]
+  expect tally.time_low == F64.max_value() and rounded(tally.time_high) == 1.2138
 }
