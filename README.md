@@ -267,7 +267,7 @@ With watches:
 - Each final side and number of flips is that of the same history, up to the outcome's last event.
   The time on a side is the sum of the stays on it. Each runs between its events' unrounded times on
   the clock, and the last one ends at the later of the last event and the last moment reported. How
-  accurately the clock subtracts and adds those times is only tested.
+  accurately those times are subtracted, added up and rounded to a float is only tested.
 - A run that's otherwise sound is refused exactly if a watch has a fault. The refusal gives the first
   fault of the first such watch, and comes before any callback.
 

@@ -79,12 +79,18 @@ pub fn RunningTally.enter(edit self, side: Side) {
   @side = side
 }
 
-pub fn RunningTally.rounded(self) -> Tally {
+pub fn RunningTally.rounded(self, end: Instant) -> Tally {
   Tally {
     side: @side,
     flips: @flips,
-    time_low: @low.nearest,
-    time_high: @high.nearest,
-    time_undecided: @undecided.nearest,
+    time_low: time_spent(@low, end),
+    time_high: time_spent(@high, end),
+    time_undecided: time_spent(@undecided, end),
   }
+}
+
+// No side takes longer than the whole run. The stays' rounding errors can come to a little more,
+// which at the largest float would be infinite.
+pub fn time_spent(clock: Instant, end: Instant) -> F64 {
+  if clock.nearest > end.nearest { end.nearest } else { clock.nearest }
 }

@@ -38,7 +38,7 @@ test "leaving undecided isn't a flip, and each side keeps its own time" {
     tally.enter(side)
   }
 
-  expect tally.rounded()
+  expect tally.rounded(Instant.at(15.0))
     == Tally { side: :low, flips: 3, time_low: 4.0, time_high: 10.0, time_undecided: 1.0 }
 }
 
@@ -46,6 +46,6 @@ test "stays that are each too short to show beside a long one still add up" {
   var tally = RunningTally(each(Side.all))
   tally.stay(1e16)
   for _ in 0..1000 { tally.stay(0.25) }
-  total = tally.rounded()
+  total = tally.rounded(Instant.at(2e16))
   expect total.time_low + total.time_high + total.time_undecided == 1e16 + 250.0
 }

@@ -70,7 +70,7 @@ pub spec fn is_tally(
       past = past_stays(first, watch, steps, side)
       latest = last_change_by(first, watch, steps).until(end)
       total = if side == tally.side { past.plus(latest) } else { past }
-      identical(time_on(tally, side), total.nearest)
+      identical(time_on(tally, side), time_spent(total, end))
     }
 }
 

@@ -6,8 +6,8 @@ import ./instant { Instant }
 import ./rule { Rule, Species }
 import ./trajectory { Trajectory }
 import ./watch {
-  RunningTally, Side, Tally, Watch, sum_is_bounded, sum_moves_by_weight, valid_watch_can_read,
-  weight_is_bounded, weight_of, weighted_sum,
+  RunningTally, Side, Tally, Watch, sum_is_bounded, sum_moves_by_weight, time_spent,
+  valid_watch_can_read, weight_is_bounded, weight_of, weighted_sum,
 }
 
 // An event or a dose took a watch from one side to another.
@@ -24,10 +24,10 @@ pub data Change {
 // A watch's tally as of its last change, and when that was.
 data Standing { tally: RunningTally, since: Instant }
 
-fn Standing.until(self, end: Instant) -> RunningTally {
+fn Standing.until(self, end: Instant) -> Tally {
   var tally = @tally
   tally.stay(@since.until(end))
-  tally
+  tally.rounded(end)
 }
 
 pub type Watcher {
@@ -252,5 +252,5 @@ fn Watcher.decide_sides(edit self, now: Instant) {
 pub fn Watcher.tallies(self, end: Instant) -> List<Tally> {
   claim @has_tallies(result, end)
 
-  @standings.map(standing => standing.until(end).rounded())
+  @standings.map(standing => standing.until(end))
 }

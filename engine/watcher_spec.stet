@@ -71,7 +71,7 @@ pub spec fn Watcher.has_tallies(self, tallies: [Tally], end: Instant) -> Bool {
     tally.side == standing.tally.side and tally.flips == standing.tally.flips and every side: Side {
       past = clock_of(standing.tally, side)
       total = if side == tally.side { past.plus(standing.since.until(end)) } else { past }
-      identical(time_on(tally, side), total.nearest)
+      identical(time_on(tally, side), time_spent(total, end))
     }
   }
 }
