@@ -59,9 +59,6 @@ pub proof fn a_moment_has_its_doses(first: Trajectory, time: F64, steps: Int, co
     and every at, dose in first.doses { (at < there.given) == (dose.time <= time) }
 
   no_dose_is_early(first, time, steps)
-  if first.after(steps) is some(there) {
-    prove every at in there.given..first.doses.size { not (first.doses[at].time <= time) }
-  }
 }
 
 proof fn no_dose_is_early(first: Trajectory, time: F64, steps: Int) {
@@ -70,8 +67,5 @@ proof fn no_dose_is_early(first: Trajectory, time: F64, steps: Int) {
     and every at in 0..there.given { first.doses[at].time <= time }
   decreases steps
 
-  if steps > 0 {
-    no_dose_is_early(first, time, steps - 1)
-    history_follows_the_table(first, steps)
-  }
+  if steps > 0 { no_dose_is_early(first, time, steps - 1) }
 }

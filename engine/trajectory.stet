@@ -352,17 +352,6 @@ fn add_molecules(
   claim counts == (old counts).with_item_at(species, (old counts)[species] + change)
 
   counts[species] += change
-  prove every rule in network.rules {
-    if not rule.needs.has(species) {
-      identical(rule.mass_action(counts), rule.mass_action(old counts))
-    }
-  } by {
-    only_reactants_matter(rule, old counts, counts)
-  }
-
-  prove every index, rule in network.rules {
-    is_current(network, propensities, counts, index) or rule.needs.has(species)
-  }
 
   refresh_readers(network, species, counts, edit propensities)
 }
