@@ -2,7 +2,9 @@
 
 import kinetics { Dose, Model, Outcome }
 
-import ./recording { pairing, reaction, record_dosed, rounded, usual_cutoffs }
+import ./recording {
+  change, pairing, reaction, record, record_dosed, rounded, usual_cutoffs, watching,
+}
 
 // With seed 1, none of these tests runs it for long enough to fire an event.
 fn slow_decay(count: Size = 3) -> Model { Model([reaction([0], [], 0.001)], [count, 0]) }
@@ -61,6 +63,28 @@ test "a dead system has its time of death even if the run is stopped or given up
   flooded = run(slow_decay(), [wash, reactant(2000, 70.0)])
   expect flooded.ending == :ran_away(:too_many_molecules(0))
   expect flooded.counts == [0, 0] and flooded.time_of_death == 50.0
+}
+
+test "a stop at the event that kills a system has that event's time of death" {
+  watched = record(pairing(), [100.0], [watching([(1, 1)], 0, 3)], stop_after: 1)
+  ended = watched.ended.outcome
+  time = ended.last_event_time
+  expect rounded(time) == 5.4136 and watched.calls == [change(time, 0, :low, :high, [1, 3])]
+  expect ended.ending == :stopped and ended.counts == [1, 3]
+  expect ended.time_of_death == time and watched.ended.time_watched == time
+  tally = watched.ended.tallies[0]
+  expect tally.side == :high and tally.flips == 1 and tally.time_high == 0.0
+
+  unwatched = pairing().simulate(1, [100.0], usual_cutoffs, (_, _) => :stop)
+  expect unwatched.ending == :stopped and unwatched.time_of_death == time
+}
+
+test "with two rivals in the other order, the other one wins, at the same time" {
+  rivals = [reaction([0], [1], 1.0), reaction([0], [2], 1.0)]
+  ended = run(Model(rivals, [1, 0, 0]), [])
+  expect ended.ending == :died_out and ended.counts == [0, 0, 1]
+  expect ended.time_of_death.map(rounded) == 0.6069
+  expect run(Model(rivals.reversed(), [1, 0, 0]), []) == Outcome { ..ended, counts: [0, 1, 0] }
 }
 
 test "a system that could never fire died at 0" {

@@ -81,6 +81,27 @@ test "a long run is high for about the known quarter of its time" {
   expect run.ended.tallies[0].time_high.to_fixed(1) == "24993.8"
 }
 
+test "a reaction that changes nothing is an event, and changes no watch" {
+  idling = Model([reaction([0], [0], 1.0)], [1])
+  watches = [watching([(0, 1)], 0, 1)]
+  run = record(idling, [10.0], watches)
+  expect run.calls == [sample(10.0, [1])] and run.ended.tallies == [tally(:high, 0, high: 10.0)]
+  ended = run.ended.outcome
+  expect ended.ending == :finished and ended.counts == [1] and ended.time_of_death is none
+  expect ended.events == 6 and rounded(ended.last_event_time) == 8.0509
+
+  cut_short = record(idling, [10.0], watches, Cutoffs { ..usual_cutoffs, max_events: 3 })
+  expect cut_short.calls.is_empty() and rounded(cut_short.ended.outcome.last_event_time) == 3.2619
+  expect cut_short.ended.outcome.ending == :ran_away(:too_many_events)
+}
+
+test "a moment of -0 is reported as it was given, but the time watched isn't negative" {
+  run = record(pairing(), [-0.0, 1.0], [])
+  expect run.calls == [sample(0.0, [7, 0]), sample(1.0, [5, 1])]
+  expect run.calls[0].0 is :sample(time) and time.bits() == (-0.0).bits()
+  expect record(pairing(), [-0.0], []).ended.time_watched.bits() == 0
+}
+
 test "with no moments, nothing is watched" {
   run = record(flicker(), [], [is_on])
   expect run.calls.is_empty() and run.ended.time_watched == 0.0
