@@ -2,7 +2,7 @@
 
 pub module
 
-part callback
+part promises, callback
 
 must not panic
 
@@ -176,84 +176,14 @@ export fn Model.simulate(
   observe: fn(F64, [Size]) -> Control,
 ) -> Outcome fails BadRun {
   spec first = Trajectory(@network, @start, seed)
+  spec request = Request { first, times, cutoffs, watches: [] }
+  claim before report(time, counts, _) { request.is_next_sample(time, counts) }
+  claim report_change never called
+  claim if succeeds { request.ends_with(result) }
 
-  // A moment shows the seed's one history, with every event up to that moment and none after it.
-  claim before report(time, counts, _) {
-    any events in 0..=cutoffs.max_events { first.shows(time, events, counts) }
-  }
-
-  // Nothing happens in no time. Time 0 has the starting counts, and no run is given up before it.
-  claim before report(time, counts, _) { time > 0.0 or counts == @start }
-  claim if succeeds and result.ending is :ran_away(_) {
-    report.calls.size < times.size and times[report.calls.size] > 0.0
-  }
-
-  // The outcome is a point in that same history.
-  claim if succeeds {
-    first.after(result.events) is some(end)
-      and result.counts == end.counts
-      and identical(result.last_event_time, end.last_event.time)
-  }
-
-  // That's the last moment that was reported, unless the run had to be given up before the next.
-  claim if succeeds {
-    reported = report.calls.size
-    if result.ending is :ran_away(why) {
-      reported < times.size and first.runs_away(times[reported], result.events, why, cutoffs)
-    } else if reported == 0 {
-      result.events == 0
-    } else {
-      first.shows(times[reported - 1], result.events, result.counts)
-        and last report(_, counts, _) returned _
-        and counts == result.counts
-    }
-  }
-
-  // The counts at a moment are those of a run that went straight there, whatever else was sampled.
-  claim before report(time, counts, _) {
-    advanced(first, time, cutoffs) is some((straight, none)) and counts == straight.counts
-  }
-
-  // The callback gets the moments in order, and isn't called again once it has said to stop.
-  claim before report(time, _, _) {
-    report.calls.size < times.size
-      and time == times[report.calls.size]
-      and not (report returned :stop)
-  }
-
-  claim if succeeds { (result.ending is :stopped) == (report returned :stop) }
-  claim if succeeds and result.ending is :finished | :died_out {
-    report.calls.size == times.size
-      and (result.ending is :died_out) == @network.is_dead(result.counts)
-  }
-
-  // Whatever the ending, a dead system has the time of death that its history gives it.
-  claim if succeeds {
-    (result.time_of_death is not none) == @network.is_dead(result.counts)
-      and identical(result.time_of_death, first.death_by(result.events))
-  }
-
-  claim if succeeds {
-    result.events <= cutoffs.max_events and result.counts.all(count => count <= cutoffs.max_count)
-  }
-
-  // A species is only blamed if a reaction that can fire would take it above `max_count`.
-  claim if succeeds and result.ending is :ran_away(:too_many_molecules(species)) {
-    any rule in @network.rules {
-      rule.reaction.can_fire(result.counts)
-        and rule.reaction.overgrows(species, result.counts, cutoffs.max_count)
-    }
-  }
-
-  claim if succeeds and result.ending is :ran_away(:too_many_events) {
-    result.events == cutoffs.max_events and not @network.is_dead(result.counts)
-  }
-
-  claim fails == (not are_moments(times) or @start.any(count => count > cutoffs.max_count))
-
-  // A refusal points to a real fault, and comes before any callback.
+  claim succeeds == is_sound_run(times, @start, cutoffs)
   claim if fails problem {
-    problem.is_true_of(times, @start, cutoffs) and report never called
+    problem.is_true_of(times, @start, cutoffs) and never_called_back()
   }
 
   watched = @simulate_watching(seed, times, cutoffs, [], (occasion, counts) => match occasion {
@@ -278,145 +208,26 @@ export fn Model.simulate_watching(
   observe: fn(Occasion, [Size]) -> Control,
 ) -> WatchedOutcome fails BadRun | BadWatch {
   spec first = Trajectory(@network, @start, seed)
-
-  // A moment shows the seed's one history, with every event up to that moment and none after it.
-  claim before report(time, counts, _) {
-    any events in 0..=cutoffs.max_events { first.shows(time, events, counts) }
-  }
-
-  // Nothing happens in no time. Time 0 has the starting counts, and no run is given up before it.
-  claim before report(time, counts, _) { time > 0.0 or counts == @start }
-  claim if succeeds and result.outcome.ending is :ran_away(_) {
-    report.calls.size < times.size and times[report.calls.size] > 0.0
-  }
-
-  // The outcome is a point in that same history.
-  claim if succeeds { Trajectory(@network, @start, seed) returns _ }
-  claim if succeeds { steps_taken() == result.outcome.events }
-  claim if succeeds {
-    first.after(result.outcome.events) is some(end)
-      and result.outcome.counts == end.counts
-      and identical(result.outcome.last_event_time, end.last_event.time)
-  }
-
-  // That's the last moment that was reported, unless the run was given up or stopped before the
-  // next.
-  claim if succeeds {
-    reported = report.calls.size
-    if result.outcome.ending is :ran_away(why) {
-      reported < times.size
-        and first.runs_away(times[reported], result.outcome.events, why, cutoffs)
-    } else if report_change returned :stop {
-      reported < times.size and first.has_steps_by(result.outcome.events, times[reported])
-    } else if reported == 0 {
-      result.outcome.events == 0
-    } else {
-      first.shows(times[reported - 1], result.outcome.events, result.outcome.counts)
-        and last report(_, counts, _) returned _
-        and counts == result.outcome.counts
-    }
-  }
-
-  // The counts at a moment are those of a run that went straight there, whatever else was sampled.
-  claim before report(time, counts, _) {
-    advanced(first, time, cutoffs) is some((straight, none)) and counts == straight.counts
-  }
-
-  // The callback gets the moments in order, and isn't called again once it has said to stop.
-  claim before report(time, _, _) {
-    report.calls.size < times.size and time == times[report.calls.size] and not was_stopped()
-  }
-
-  claim if succeeds { (result.outcome.ending is :stopped) == was_stopped() }
-  claim if succeeds and result.outcome.ending is :finished | :died_out {
-    report.calls.size == times.size
-      and (result.outcome.ending is :died_out) == @network.is_dead(result.outcome.counts)
-  }
-
-  // Whatever the ending, a dead system has the time of death that its history gives it.
-  claim if succeeds {
-    (result.outcome.time_of_death is not none) == @network.is_dead(result.outcome.counts)
-      and identical(result.outcome.time_of_death, first.death_by(result.outcome.events))
-  }
-
-  claim if succeeds {
-    result.outcome.events <= cutoffs.max_events
-      and result.outcome.counts.all(count => count <= cutoffs.max_count)
-  }
-
-  // A species is only blamed if a reaction that can fire would take it above `max_count`.
-  claim if succeeds and result.outcome.ending is :ran_away(:too_many_molecules(species)) {
-    any rule in @network.rules {
-      rule.reaction.can_fire(result.outcome.counts)
-        and rule.reaction.overgrows(species, result.outcome.counts, cutoffs.max_count)
-    }
-  }
-
-  claim if succeeds and result.outcome.ending is :ran_away(:too_many_events) {
-    result.outcome.events == cutoffs.max_events and not @network.is_dead(result.outcome.counts)
-  }
-
-  // The nth change that's reported is the history's nth, with its event's time and counts. So none
-  // is made up, repeated, skipped or out of order.
-  claim before report_change(change, counts, _) {
-    is_nth_change(change, counts, report_change.calls.size, first, watches)
-  }
-
-  claim before report_change(change, _, _) {
-    report.calls.size < times.size and change.time <= times[report.calls.size] and not was_stopped()
-  }
-
-  // A sample comes after the changes of all the events that it includes, and before any other.
-  claim before report(time, counts, _) {
-    any events in 0..=cutoffs.max_events {
-      first.shows(time, events, counts)
-        and report_change.calls.size == changes_by(first, watches, events)
-    }
-  }
-
-  // Every change is reported, unless the run is stopped at one. Then that one's event is the last.
-  claim if succeeds {
-    all_changes = changes_by(first, watches, result.outcome.events)
-    if report_change returned :stop {
-      changes_by(first, watches, result.outcome.events - 1)
-        < report_change.calls.size
-        <= all_changes
-    } else {
-      report_change.calls.size == all_changes
-    }
-  }
-
+  spec request = Request { first, times, cutoffs, watches }
+  claim before report(time, counts, _) { request.is_next_sample(time, counts) }
+  claim before report_change(change, counts, _) { request.is_next_change(change, counts) }
   claim if watches.is_empty() { report_change never called }
-
-  // The sides, flips and times are the history's, by its true times, up to the end of the time
-  // watched.
   claim if succeeds {
-    end = end_of_watching(first, result.outcome.events, times.get(report.calls.size - 1) else 0.0)
-    result.tallies.size == watches.size and every position, tally in result.tallies {
-      is_tally(tally, first, watches[position], result.outcome.events, end)
-    }
+    request.ends_with(result.outcome) and request.has_watched(result)
   }
 
-  claim if succeeds {
-    reported = report.calls.size
-    reported <= times.size
-      and identical(
-        result.time_watched,
-        max(result.outcome.last_event_time, if reported == 0 { 0.0 } else { times[reported - 1] }),
-      )
-  }
+  // A claim says nothing if a call in it doesn't return, so this rules that out for `first`.
+  claim if succeeds { Trajectory(@network, @start, seed) returns _ }
 
-  // The run's own faults are looked for first. A refusal comes before any callback.
-  spec is_bad_run = not are_moments(times) or @start.any(count => count > cutoffs.max_count)
-  claim succeeds
-    == (not is_bad_run
-      and every watch in watches { watch.is_valid(@start.size, cutoffs.max_count) })
-  claim if fails BadRun(problem) { is_bad_run and problem.is_true_of(times, @start, cutoffs) }
+  // The run's own faults are looked for first.
+  spec is_run = is_sound_run(times, @start, cutoffs)
+  claim succeeds == (is_run and are_watches(watches, @start.size, cutoffs.max_count))
+  claim if fails BadRun(problem) { not is_run and problem.is_true_of(times, @start, cutoffs) }
   claim if fails BadWatch(problem) {
-    not is_bad_run and problem.is_first_in(watches, @start.size, cutoffs.max_count)
+    is_run and problem.is_first_in(watches, @start.size, cutoffs.max_count)
   }
 
-  claim if fails { report never called and report_change never called }
+  claim if fails { never_called_back() }
 
   @simulate_dosing(seed, times, cutoffs, watches, [], observe) catch BadDose(_) {
     panic("there's no dose to refuse")
@@ -438,166 +249,31 @@ export simd fn Model.simulate_dosing(
   observe: fn(Occasion, [Size]) -> Control,
 ) -> WatchedOutcome fails BadRun | BadWatch | BadDose {
   spec first = Trajectory(@network, @start, seed, doses)
-
-  // A moment shows the seed's one history, with every step up to that moment and none after it.
-  claim before report(time, counts, _) {
-    any steps in 0..=cutoffs.max_events + doses.size { first.shows(time, steps, counts) }
-  }
-
-  // Nothing happens in no time. Time 0 has the starting counts, and no run is given up before it.
-  claim before report(time, counts, _) { time > 0.0 or counts == @start }
-  claim if succeeds and result.outcome.ending is :ran_away(_) {
-    report.calls.size < times.size and times[report.calls.size] > 0.0
-  }
-
-  // The outcome is a point in that same history.
-  claim if succeeds { Trajectory(@network, @start, seed, doses) returns _ }
-  claim if succeeds {
-    first.after(steps_taken()) is some(end)
-      and result.outcome.counts == end.counts
-      and result.outcome.events == end.events
-      and identical(result.outcome.last_event_time, end.last_event.time)
-  }
-
-  // `simulate` needs this in a form that doesn't ask about calls, as `steps_taken` does.
-  claim if succeeds and doses.is_empty() {
-    first.after(result.outcome.events) is some(end)
-      and result.outcome.counts == end.counts
-      and identical(result.outcome.last_event_time, end.last_event.time)
-  }
-
-  // That's the last moment that was reported, unless the run was given up or stopped before the
-  // next.
-  claim if succeeds {
-    reported = report.calls.size
-    if result.outcome.ending is :ran_away(why) {
-      reported < times.size and first.runs_away(times[reported], steps_taken(), why, cutoffs)
-    } else if report_change returned :stop {
-      reported < times.size and first.has_steps_by(steps_taken(), times[reported])
-    } else if reported == 0 {
-      steps_taken() == 0
-    } else {
-      first.shows(times[reported - 1], steps_taken(), result.outcome.counts)
-        and last report(_, counts, _) returned _
-        and counts == result.outcome.counts
-    }
-  }
-
-  // The counts at a moment are those of a run that went straight there, whatever else was sampled.
-  claim before report(time, counts, _) {
-    advanced(first, time, cutoffs) is some((straight, none)) and counts == straight.counts
-  }
-
-  // The callback gets the moments in order, and isn't called again once it has said to stop.
-  claim before report(time, _, _) {
-    report.calls.size < times.size and time == times[report.calls.size] and not was_stopped()
-  }
-
-  claim if succeeds { (result.outcome.ending is :stopped) == was_stopped() }
-  claim if succeeds and result.outcome.ending is :finished | :died_out {
-    report.calls.size == times.size
-      and (result.outcome.ending is :died_out) == @network.is_dead(result.outcome.counts)
-  }
-
-  // Whatever the ending, a dead system has the time of death that its history gives it.
-  claim if succeeds {
-    (result.outcome.time_of_death is not none) == @network.is_dead(result.outcome.counts)
-      and identical(result.outcome.time_of_death, first.death_by(steps_taken()))
-  }
-
-  // The runs without doses need this too in a form that doesn't ask about calls.
-  claim if succeeds and doses.is_empty() {
-    identical(result.outcome.time_of_death, first.death_by(result.outcome.events))
-  }
-
-  claim if succeeds {
-    result.outcome.events <= cutoffs.max_events
-      and result.outcome.counts.all(count => count <= cutoffs.max_count)
-  }
-
-  // A species is only blamed if a dose, or a reaction that can fire, would take it above
-  // `max_count`.
-  claim if succeeds and result.outcome.ending is :ran_away(:too_many_molecules(species)) {
-    (any dose in doses {
-      dose.overgrows(species, result.outcome.counts, cutoffs.max_count)
-    })
-      or any rule in @network.rules {
-        rule.reaction.can_fire(result.outcome.counts)
-          and rule.reaction.overgrows(species, result.outcome.counts, cutoffs.max_count)
-      }
-  }
-
-  claim if succeeds and result.outcome.ending is :ran_away(:too_many_events) {
-    (result.outcome.events == cutoffs.max_events and not @network.is_dead(result.outcome.counts))
-      or (not doses.is_empty() and steps_taken() == 1 << 56)
-  }
-
-  // The nth change that's reported is the history's nth, with its step's time and counts. So none
-  // is made up, repeated, skipped or out of order.
-  claim before report_change(change, counts, _) {
-    is_nth_change(change, counts, report_change.calls.size, first, watches)
-  }
-
-  claim before report_change(change, _, _) {
-    report.calls.size < times.size and change.time <= times[report.calls.size] and not was_stopped()
-  }
-
-  // A sample comes after the changes of all the steps that it includes, and before any other.
-  claim before report(time, counts, _) {
-    any steps in 0..=cutoffs.max_events + doses.size {
-      first.shows(time, steps, counts)
-        and report_change.calls.size == changes_by(first, watches, steps)
-    }
-  }
-
-  // Every change is reported, unless the run is stopped at one. Then that one's step is the last.
-  claim if succeeds {
-    all_changes = changes_by(first, watches, steps_taken())
-    if report_change returned :stop {
-      changes_by(first, watches, steps_taken() - 1) < report_change.calls.size <= all_changes
-    } else {
-      report_change.calls.size == all_changes
-    }
-  }
-
+  spec request = Request { first, times, cutoffs, watches }
+  claim before report(time, counts, _) { request.is_next_sample(time, counts) }
+  claim before report_change(change, counts, _) { request.is_next_change(change, counts) }
   claim if watches.is_empty() { report_change never called }
-
-  // The sides, flips and times are the history's, by its true times, up to the end of the time
-  // watched.
   claim if succeeds {
-    end = end_of_watching(first, steps_taken(), times.get(report.calls.size - 1) else 0.0)
-    result.tallies.size == watches.size and every position, tally in result.tallies {
-      is_tally(tally, first, watches[position], steps_taken(), end)
-    }
+    request.ends_with(result.outcome) and request.has_watched(result)
   }
 
-  claim if succeeds {
-    reported = report.calls.size
-    given = steps_taken() - result.outcome.events
-    undosed = max(result.outcome.last_event_time, times.get(reported - 1) else 0.0)
-    reported <= times.size
-      and 0 <= given <= doses.size
-      and identical(
-        result.time_watched,
-        if given == 0 { undosed } else { max(undosed, doses[given - 1].time) },
-      )
-  }
+  // A claim says nothing if a call in it doesn't return, so this rules that out for `first`.
+  claim if succeeds { Trajectory(@network, @start, seed, doses) returns _ }
 
-  // The run's own faults are looked for first, and then the watches'. A refusal comes before any
-  // callback.
-  spec is_bad_run = not are_moments(times) or @start.any(count => count > cutoffs.max_count)
-  spec are_watches = every watch in watches { watch.is_valid(@start.size, cutoffs.max_count) }
-  claim succeeds == (not is_bad_run and are_watches and are_doses(doses, @start.size))
-  claim if fails BadRun(problem) { is_bad_run and problem.is_true_of(times, @start, cutoffs) }
+  // The run's own faults are looked for first, and then the watches'.
+  spec is_run = is_sound_run(times, @start, cutoffs)
+  spec can_watch = are_watches(watches, @start.size, cutoffs.max_count)
+  claim succeeds == (is_run and can_watch and are_doses(doses, @start.size))
+  claim if fails BadRun(problem) { not is_run and problem.is_true_of(times, @start, cutoffs) }
   claim if fails BadWatch(problem) {
-    not is_bad_run and problem.is_first_in(watches, @start.size, cutoffs.max_count)
+    is_run and problem.is_first_in(watches, @start.size, cutoffs.max_count)
   }
 
   claim if fails BadDose(problem) {
-    not is_bad_run and are_watches and problem.is_first_in(doses, @start.size)
+    is_run and can_watch and problem.is_first_in(doses, @start.size)
   }
 
-  claim if fails { report never called and report_change never called }
+  claim if fails { never_called_back() }
 
   check_run(times, @start, cutoffs)
   check_watches(watches, @start.size, cutoffs.max_count)
@@ -705,30 +381,6 @@ fn outcome(run: Trajectory, watcher: Watcher, last_moment: F64, ending: Ending) 
   }
 }
 
-spec fn was_stopped() -> Bool { report returned :stop or report_change returned :stop }
-
-// How many events and doses a run had when it ended. Its outcome only counts the events.
-spec fn steps_taken() -> Int {
-  if last outcome(run, _, _, _) returned _ { run.steps() } else { 0 }
-}
-
-// The history has `n` changes before this one, and these are the counts just after its step.
-spec fn is_nth_change(
-  change: Change,
-  counts: [Size],
-  n: Int,
-  first: Trajectory,
-  watches: [Watch],
-) -> Bool {
-  opaque
-
-  any step in 1..=1 << 56 {
-    is_change(change, first, watches, step, n)
-      and first.after(step) is some(there)
-      and counts == there.counts
-  }
-}
-
 spec fn is_up_to_date(
   watcher: Watcher,
   watches: [Watch],
@@ -747,12 +399,20 @@ spec fn are_moments(times: [F64]) -> Bool {
   }
 }
 
+spec fn is_sound_run(times: [F64], start: [Size], cutoffs: Cutoffs) -> Bool {
+  are_moments(times) and start.all(count => count <= cutoffs.max_count)
+}
+
 spec fn BadRun.is_true_of(self, times: [F64], start: [Size], cutoffs: Cutoffs) -> Bool {
   match self {
     :bad_time(index) => index < times.size and not (0.0 <= times[index] < F64.infinity())
     :time_out_of_order(index) => 0 < index < times.size and times[index] < times[index - 1]
     :starts_above_max_count(species) => species < start.size and start[species] > cutoffs.max_count
   }
+}
+
+spec fn are_watches(watches: [Watch], species_count: Int, max_count: Int) -> Bool {
+  every watch in watches { watch.is_valid(species_count, max_count) }
 }
 
 // This is the first fault of the first watch that has one.
@@ -801,7 +461,7 @@ spec fn BadDose.is_first_in(self, doses: [Dose], species_count: Int) -> Bool {
 }
 
 fn check_run(times: [F64], start: [Size], cutoffs: Cutoffs) fails BadRun {
-  claim fails == (not are_moments(times) or start.any(count => count > cutoffs.max_count))
+  claim succeeds == is_sound_run(times, start, cutoffs)
   claim if fails problem { problem.is_true_of(times, start, cutoffs) }
 
   for index, time in times {
@@ -815,7 +475,7 @@ fn check_run(times: [F64], start: [Size], cutoffs: Cutoffs) fails BadRun {
 }
 
 fn check_watches(watches: [Watch], species_count: Size, max_count: Size) fails BadWatch {
-  claim succeeds == every watch in watches { watch.is_valid(species_count, max_count) }
+  claim succeeds == are_watches(watches, species_count, max_count)
   claim if fails problem { problem.is_first_in(watches, species_count, max_count) }
 
   for index, watch in watches {
