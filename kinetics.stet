@@ -2,7 +2,7 @@
 
 pub module
 
-part promises, callback
+part refusals, refusals_spec, promises, callback
 
 must not panic
 
@@ -32,57 +32,6 @@ pub type Dose = dose.Dose
 
 // The highest that `max_count` or `max_events` can be, which is 2^56. Give it for "no limit".
 export const highest_cutoff: Size = Size.largest()
-
-// Why a table of reactions was refused. Each case has the reaction's position in the table.
-pub type BadModel = bad_rate(Size) | unknown_species(Size)
-
-BadModel is Shown {
-  fn text(self) -> Text {
-    match self {
-      :bad_rate(index) => "the rate of reactions[{index}] is negative or isn't finite"
-      :unknown_species(index) => "reactions[{index}] names a species that has no starting count"
-    }
-  }
-}
-
-// Why a run was refused. Each case has the position of the time or the count that's at fault.
-pub type BadRun = bad_time(Size) | time_out_of_order(Size) | starts_above_max_count(Species)
-
-BadRun is Shown {
-  fn text(self) -> Text {
-    match self {
-      :bad_time(index) => "times[{index}] is negative or isn't finite"
-      :time_out_of_order(index) => "times[{index}] is earlier than the time before it"
-      :starts_above_max_count(species) => "species {species} starts with more than max_count"
-    }
-  }
-}
-
-// Why a watch was refused. Each case has the watch's position in the list.
-pub type BadWatch = unknown_species(Size) | bad_levels(Size) | weights_too_large(Size)
-
-BadWatch is Shown {
-  fn text(self) -> Text {
-    match self {
-      :unknown_species(index) => "watches[{index}] names a species that has no starting count"
-      :bad_levels(index) => "the low level of watches[{index}] isn't below its high level"
-      :weights_too_large(index) => "the weights of watches[{index}] are too large for max_count"
-    }
-  }
-}
-
-// Why a dose was refused. Each case has the dose's position in the list.
-pub type BadDose = unknown_species(Size) | bad_time(Size) | time_out_of_order(Size)
-
-BadDose is Shown {
-  fn text(self) -> Text {
-    match self {
-      :unknown_species(index) => "doses[{index}] names a species that has no starting count"
-      :bad_time(index) => "the time of doses[{index}] isn't finite and above 0"
-      :time_out_of_order(index) => "doses[{index}] is earlier than the dose before it"
-    }
-  }
-}
 
 // Why a run with watches is calling back.
 pub type Occasion =
@@ -137,30 +86,14 @@ pub type Model { network: Network, start: List<Size> }
 // `counts` has the starting count of each species.
 export fn Model.new(reactions: [Reaction], counts: [Size]) -> Model fails BadModel {
   claim succeeds == every reaction in reactions { reaction.is_valid(counts.size) }
-
-  // A refusal points to a reaction that has that fault.
-  claim if fails :bad_rate(index) {
-    index < reactions.size and not (0.0 <= reactions[index].rate < F64.infinity())
-  }
-
-  claim if fails :unknown_species(index) {
-    index < reactions.size
-      and any species in reactions[index].reactants + reactions[index].products {
-        species >= counts.size
-      }
-  }
-
+  claim if fails problem { problem.is_true_of(reactions, counts.size) }
   claim if succeeds {
     result.start == counts
       and result.network.rules.size == reactions.size
       and every index, rule in result.network.rules { identical(rule.reaction, reactions[index]) }
   }
 
-  for index, reaction in reactions {
-    if not is_nonnegative(reaction.rate) { fail :bad_rate(index) }
-    if not names_known_species(reaction, counts.size) { fail :unknown_species(index) }
-  }
-
+  check_reactions(reactions, counts.size)
   Model { network: Network(reactions, counts.size), start: counts }
 }
 
@@ -391,114 +324,4 @@ spec fn is_up_to_date(
   identical(watcher.watches, watches)
     and watcher.max_count == cutoffs.max_count
     and (watches.is_empty() or watcher.is_after(first, steps))
-}
-
-spec fn are_moments(times: [F64]) -> Bool {
-  every at, time in times {
-    time.is_finite() and time >= 0.0 and (at == 0 or times[at - 1] <= time)
-  }
-}
-
-spec fn is_sound_run(times: [F64], start: [Size], cutoffs: Cutoffs) -> Bool {
-  are_moments(times) and start.all(count => count <= cutoffs.max_count)
-}
-
-spec fn BadRun.is_true_of(self, times: [F64], start: [Size], cutoffs: Cutoffs) -> Bool {
-  match self {
-    :bad_time(index) => index < times.size and not (0.0 <= times[index] < F64.infinity())
-    :time_out_of_order(index) => 0 < index < times.size and times[index] < times[index - 1]
-    :starts_above_max_count(species) => species < start.size and start[species] > cutoffs.max_count
-  }
-}
-
-spec fn are_watches(watches: [Watch], species_count: Int, max_count: Int) -> Bool {
-  every watch in watches { watch.is_valid(species_count, max_count) }
-}
-
-// This is the first fault of the first watch that has one.
-spec fn BadWatch.is_first_in(self, watches: [Watch], species_count: Int, max_count: Int) -> Bool {
-  index = match self {
-    :unknown_species(at) | :bad_levels(at) | :weights_too_large(at) => at
-  }
-
-  watch = watches.get(index) else return false
-  is_known = watch.names_known_species(species_count)
-  (every earlier in watches[..index] { earlier.is_valid(species_count, max_count) })
-    and match self {
-      :unknown_species(_) => not is_known
-      :bad_levels(_) => is_known and watch.low >= watch.high
-      :weights_too_large(_) =>
-        is_known and watch.low < watch.high and not watch.is_valid(species_count, max_count)
-    }
-}
-
-spec fn is_sound_dose(doses: [Dose], at: Int, species_count: Int) -> Bool {
-  dose = doses.get(at) else return false
-  dose.species < species_count
-    and 0.0 < dose.time < F64.infinity()
-    and (at == 0 or doses[at - 1].time <= dose.time)
-}
-
-spec fn are_doses(doses: [Dose], species_count: Int) -> Bool {
-  every at in 0..doses.size { is_sound_dose(doses, at, species_count) }
-}
-
-// This is the first fault of the first dose that has one.
-spec fn BadDose.is_first_in(self, doses: [Dose], species_count: Int) -> Bool {
-  index = match self {
-    :unknown_species(at) | :bad_time(at) | :time_out_of_order(at) => at
-  }
-
-  dose = doses.get(index) else return false
-  is_known = dose.species < species_count
-  is_timely = 0.0 < dose.time < F64.infinity()
-  (every at in 0..index { is_sound_dose(doses, at, species_count) }) and match self {
-    :unknown_species(_) => not is_known
-    :bad_time(_) => is_known and not is_timely
-    :time_out_of_order(_) =>
-      is_known and is_timely and index > 0 and dose.time < doses[index - 1].time
-  }
-}
-
-fn check_run(times: [F64], start: [Size], cutoffs: Cutoffs) fails BadRun {
-  claim succeeds == is_sound_run(times, start, cutoffs)
-  claim if fails problem { problem.is_true_of(times, start, cutoffs) }
-
-  for index, time in times {
-    if not is_nonnegative(time) { fail :bad_time(index) }
-    if index > 0 and time < times[index - 1] { fail :time_out_of_order(index) }
-  }
-
-  if start.find_where(count => count > cutoffs.max_count) is some(species) {
-    fail :starts_above_max_count(species)
-  }
-}
-
-fn check_watches(watches: [Watch], species_count: Size, max_count: Size) fails BadWatch {
-  claim succeeds == are_watches(watches, species_count, max_count)
-  claim if fails problem { problem.is_first_in(watches, species_count, max_count) }
-
-  for index, watch in watches {
-    if watch.terms.any(term => term.species >= species_count) { fail :unknown_species(index) }
-    if watch.low >= watch.high { fail :bad_levels(index) }
-    if not watch.fits(max_count) { fail :weights_too_large(index) }
-  }
-}
-
-fn check_doses(doses: [Dose], species_count: Size) fails BadDose {
-  claim succeeds == are_doses(doses, species_count)
-  claim if fails problem { problem.is_first_in(doses, species_count) }
-
-  for index, dose in doses {
-    if dose.species >= species_count { fail :unknown_species(index) }
-    if not (dose.time.is_finite() and dose.time > 0.0) { fail :bad_time(index) }
-    if index > 0 and dose.time < doses[index - 1].time { fail :time_out_of_order(index) }
-  }
-}
-
-fn is_nonnegative(x: F64) -> Bool { x.is_finite() and x >= 0.0 }
-
-fn names_known_species(reaction: Reaction, species_count: Size) -> Bool {
-  reaction.reactants.all(species => species < species_count)
-    and reaction.products.all(species => species < species_count)
 }
