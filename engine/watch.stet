@@ -4,6 +4,7 @@ part reading
 
 import ./instant { Instant }
 import ./rule { Species }
+import ./span { Span }
 
 pub data Term { species: Species, weight: Int }
 
@@ -54,13 +55,12 @@ pub fn Watch.next_side(self, side: Side, reading: Int) -> Side {
 // side runs between the true times of the events or doses that begin and end it.
 pub data Tally { side: Side, flips: Size, time_low: F64, time_high: F64, time_undecided: F64 }
 
-// A tally that's still being kept. Each side has a clock that runs while the watch is on it, since
-// a float that held a long stay would lose the short ones that were added to it.
-pub data RunningTally { side: Side, flips: Size, low: Instant, high: Instant, undecided: Instant }
+// A tally that's still being kept. The time on each side is a span, since a float that held a long
+// stay would lose the short ones that were added to it.
+pub data RunningTally { side: Side, flips: Size, low: Span, high: Span, undecided: Span }
 
 pub fn RunningTally.new(side: Side) -> RunningTally {
-  start = Instant.start()
-  RunningTally { side, flips: 0, low: start, high: start, undecided: start }
+  RunningTally { side, flips: 0, low: Span.zero(), high: Span.zero(), undecided: Span.zero() }
 }
 
 // Adds to the time spent on the side that the watch is on.
@@ -91,6 +91,7 @@ pub fn RunningTally.rounded(self, end: Instant) -> Tally {
 
 // No side takes longer than the whole run. The stays' rounding errors can come to a little more,
 // which at the largest float would be infinite.
-pub fn time_spent(clock: Instant, end: Instant) -> F64 {
-  if clock.nearest > end.nearest { end.nearest } else { clock.nearest }
+pub fn time_spent(total: Span, end: Instant) -> F64 {
+  whole_run = end.since_start.nearest
+  if total.nearest > whole_run { whole_run } else { total.nearest }
 }

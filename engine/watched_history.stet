@@ -33,10 +33,10 @@ spec fn last_change_by(first: Trajectory, watch: Watch, steps: Int) -> Instant {
 }
 
 // The total length of the stays on `side` that one of these steps has ended.
-spec fn past_stays(first: Trajectory, watch: Watch, steps: Int, side: Side) -> Instant {
+spec fn past_stays(first: Trajectory, watch: Watch, steps: Int, side: Side) -> Span {
   decreases steps
 
-  if steps <= 0 { return Instant.start() }
+  if steps <= 0 { return Span.zero() }
   earlier = past_stays(first, watch, steps - 1, side)
   if not changes_at(first, watch, steps) or side_after(first, watch, steps - 1) != side {
     return earlier
@@ -116,7 +116,7 @@ spec fn Standing.is_after(self, first: Trajectory, watch: Watch, steps: Int) -> 
     and @tally.flips == flips_by(first, watch, steps)
     and identical(@since, last_change_by(first, watch, steps))
     and every side: Side {
-      identical(clock_of(@tally, side), past_stays(first, watch, steps, side))
+      identical(span_on(@tally, side), past_stays(first, watch, steps, side))
     }
 }
 

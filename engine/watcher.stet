@@ -4,6 +4,7 @@ part watcher_spec, watched_history
 
 import ./instant { Instant }
 import ./rule { Rule, Species }
+import ./span { Span }
 import ./trajectory { Trajectory }
 import ./watch {
   RunningTally, Side, Tally, Watch, sum_is_bounded, sum_moves_by_weight, time_spent,
@@ -24,7 +25,7 @@ pub data Change {
 // A watch's tally as of its last change, and when that was.
 data Standing { tally: RunningTally, since: Instant }
 
-fn Standing.until(self, end: Instant) -> Tally {
+fn Standing.tally_at(self, end: Instant) -> Tally {
   var tally = @tally
   tally.stay(@since.until(end))
   tally.rounded(end)
@@ -252,5 +253,5 @@ fn Watcher.decide_sides(edit self, now: Instant) {
 pub fn Watcher.tallies(self, end: Instant) -> List<Tally> {
   claim @has_tallies(result, end)
 
-  @standings.map(standing => standing.until(end))
+  @standings.map(standing => standing.tally_at(end))
 }

@@ -47,7 +47,7 @@ spec fn time_on(tally: Tally, side: Side) -> F64 {
   }
 }
 
-spec fn clock_of(tally: RunningTally, side: Side) -> Instant {
+spec fn span_on(tally: RunningTally, side: Side) -> Span {
   match side {
     :low => tally.low
     :high => tally.high
@@ -60,7 +60,7 @@ pub spec fn Watcher.is_fresh(self) -> Bool {
     standing.tally.side == @watches[position].side_given(:undecided, @counts)
       and standing.tally.flips == 0
       and identical(standing.since, Instant.start())
-      and every side: Side { identical(clock_of(standing.tally, side), Instant.start()) }
+      and every side: Side { identical(span_on(standing.tally, side), Span.zero()) }
   }
 }
 
@@ -69,7 +69,7 @@ pub spec fn Watcher.has_tallies(self, tallies: [Tally], end: Instant) -> Bool {
   tallies.size == @standings.size and every position, standing in @standings {
     tally = tallies[position]
     tally.side == standing.tally.side and tally.flips == standing.tally.flips and every side: Side {
-      past = clock_of(standing.tally, side)
+      past = span_on(standing.tally, side)
       total = if side == tally.side { past.plus(standing.since.until(end)) } else { past }
       identical(time_on(tally, side), time_spent(total, end))
     }
@@ -85,9 +85,9 @@ spec fn Standing.follows(self, before: Standing, side: Side, now: Instant) -> Bo
     and @tally.flips == before.tally.flips + Int(left != :undecided)
     and identical(@since, now)
     and every each: Side {
-      earlier = clock_of(before.tally, each)
+      earlier = span_on(before.tally, each)
       identical(
-        clock_of(@tally, each),
+        span_on(@tally, each),
         if each == left { earlier.plus(before.since.until(now)) } else { earlier },
       )
     }
