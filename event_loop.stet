@@ -111,24 +111,35 @@ fn report_change(
 }
 
 fn outcome(run: Trajectory, watcher: Watcher, last_moment: F64, ending: Ending) -> WatchedOutcome {
-  last_event_time = run.last_event.time
-  var time_watched = max(last_event_time, last_moment)
-  if run.given > 0 { time_watched = max(time_watched, run.last_dose_time()) }
+  proved require last_moment >= 0.0
 
-  // If an event came last, the stays end at its true time, which `time_watched` rounds up.
-  last_step = run.last_step_instant()
-  end = if last_step.time > last_moment { last_step } else { Instant.at(last_moment) }
+  end = watched_until(run, last_moment)
   WatchedOutcome {
     outcome: Outcome {
       ending,
       counts: run.counts,
       events: run.events,
-      last_event_time,
+      last_event_time: run.last_event.time,
       time_of_death: run.time_of_death(),
     },
-    time_watched,
+    time_watched: end.time,
     tallies: watcher.tallies(end),
   }
+}
+
+// The latest of the last dose, the last moment and the last event. The event loses a tie, since its
+// time is rounded up.
+fn watched_until(run: Trajectory, last_moment: F64) -> Instant {
+  proved require last_moment >= 0.0
+
+  spec set_time = max(run.last_dose().time, last_moment)
+  claim identical(result.time, max(run.last_event.time, set_time))
+  claim identical(
+    result,
+    if run.last_event.time <= set_time { Instant.at(set_time) } else { run.last_event },
+  )
+
+  run.last_dose().or_later(Instant.at(last_moment)).or_later(run.last_event)
 }
 
 spec fn is_up_to_date(

@@ -152,12 +152,11 @@ spec fn Request.has_tallies(self, tallies: [Tally], steps: Int) -> Bool {
 // The time watched is the latest of the last event, the last moment and the last dose given.
 spec fn Request.has_time_watched(self, ended: WatchedOutcome, steps: Int) -> Bool {
   given = steps - ended.outcome.events
-  undosed = max(ended.outcome.last_event_time, @last_moment())
-  0 <= given <= @first.doses.size
-    and identical(
-      ended.time_watched,
-      if given == 0 { undosed } else { max(undosed, @first.doses[given - 1].time) },
-    )
+  last_dose_time = @first.doses.get(given - 1)?.time else 0.0
+  identical(
+    ended.time_watched,
+    max(ended.outcome.last_event_time, max(last_dose_time, @last_moment())),
+  )
 }
 
 // The last moment that has been reported, or 0 if none has.

@@ -203,7 +203,7 @@ pub proof fn deaths_follow_the_history(first: Trajectory, steps: Int) {
 // The history has this many steps, and none of them is later than `time`.
 pub spec fn Trajectory.has_steps_by(self, steps: Int, time: F64) -> Bool {
   every step in 1..=steps {
-    @after(step) is some(there) and there.last_step_time() <= time
+    @after(step) is some(there) and there.last_step_instant().time <= time
   }
 }
 
@@ -226,7 +226,8 @@ pub spec fn Trajectory.leads_to(self, run: Trajectory) -> Bool {
   @after(run.steps()) is some(there)
     and there.counts == run.counts
     and there.events == run.events
-    and identical(there.last_event.time, run.last_event.time)
+    and identical(there.last_event, run.last_event)
+    and identical(there.last_dose(), run.last_dose())
     and identical(there.last_step_instant(), run.last_step_instant())
     and identical(there.time_of_death(), run.time_of_death())
 }

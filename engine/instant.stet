@@ -15,6 +15,11 @@ pub fn Instant.at(time: F64) -> Instant { Instant { time, since_start: Span.of(t
 // Returns how long it is from this instant to `later`.
 pub fn Instant.until(self, later: Instant) -> F64 { later.since_start.minus(@since_start) }
 
+// Returns `other` if its time is later than this instant's, and otherwise this instant.
+pub fn Instant.or_later(self, other: Instant) -> Instant {
+  if other.time <= @time { self } else { other }
+}
+
 // Returns the instant that's `wait` later. An infinite wait gives a time that never comes.
 pub fn Instant.plus(self, wait: F64) -> Instant {
   since_start = @since_start.plus(wait)

@@ -77,4 +77,11 @@ test "the time until a later instant is never negative" (waits: List<F64>) {
   }
 }
 
+test "of two instants with the same time, the first is kept" {
+  moment = Instant.at(1e16 + 2.0)
+  event = Instant.at(1e16).plus(0.5)
+  expect event.time == moment.time and moment.or_later(event) == moment
+  expect Instant.at(1e16).or_later(event) == event and event.or_later(Instant.start()) == event
+}
+
 fn whole(time: F64) -> Int { time.floor().to_int() else panic("the sum is below 2^63") }

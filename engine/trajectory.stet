@@ -131,15 +131,14 @@ pub spec fn Trajectory.steps_left(self, cutoffs: Cutoffs) -> Int {
   max(cutoffs.max_events - @events, 0) + @doses.size - @given
 }
 
-pub fn Trajectory.last_dose_time(self) -> F64 {
-  if @given == 0 { 0.0 } else { @doses[@given - 1].time }
+// Like `last_event`, this is the start if there hasn't been one.
+pub fn Trajectory.last_dose(self) -> Instant {
+  if @given == 0 { Instant.start() } else { Instant.at(@doses[@given - 1].time) }
 }
 
 pub fn Trajectory.last_step_instant(self) -> Instant {
-  if @last_step is some(:dose(_, _)) { Instant.at(@last_dose_time()) } else { @last_event }
+  if @last_step is some(:dose(_, _)) { @last_dose() } else { @last_event }
 }
-
-pub spec fn Trajectory.last_step_time(self) -> F64 { @last_step_instant().time }
 
 pub spec fn Trajectory.is_within(self, cutoffs: Cutoffs) -> Bool {
   @events <= cutoffs.max_events and every count in @counts { count <= cutoffs.max_count }

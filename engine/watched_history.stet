@@ -45,13 +45,12 @@ spec fn past_stays(first: Trajectory, watch: Watch, steps: Int, side: Side) -> S
   earlier.plus(last_change_by(first, watch, steps - 1).until(first.instant_after(steps)))
 }
 
-// Watching ends at the last moment that was reported, or at the last step if that's later.
+// Watching ends at the latest of the last moment that was reported, the last dose and the last
+// event. That's at the event's true time only if it's later than both.
 pub spec fn end_of_watching(first: Trajectory, steps: Int, last_moment: F64) -> Instant {
-  if first.time_after(steps) > last_moment {
-    first.instant_after(steps)
-  } else {
-    Instant.at(last_moment)
-  }
+  there = first.after(steps) else return Instant.at(F64.infinity())
+  set_time = max(there.doses.get(there.given - 1)?.time else 0.0, last_moment)
+  if there.last_event.time <= set_time { Instant.at(set_time) } else { there.last_event }
 }
 
 // This is the watch's tally at `end`, after so many steps.

@@ -135,9 +135,10 @@ pub inline fn Watcher.follow(edit self, run: Trajectory) {
   claim @counts == run.counts and @max_count == old @max_count
   claim @follows(old self, run.last_step_instant())
 
+  // Asking for the instant once, above the match, costs a small model some 2% more instructions.
   match run.last_step else panic("no step has been taken") {
-    :event(fired) => @follow_event(run.network.rules[fired], run.last_event)
-    :dose(species, change) => @follow_dose(species, change, Instant.at(run.last_dose_time()))
+    :event(fired) => @follow_event(run.network.rules[fired], run.last_step_instant())
+    :dose(species, change) => @follow_dose(species, change, run.last_step_instant())
   }
 }
 
