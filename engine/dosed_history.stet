@@ -1,4 +1,5 @@
-// Where doses fall in a history, and what they leave alone. Only claims use this file.
+// Where doses fall in a history, and what they leave alone. Only claims use this file. Its public
+// lemmas are promises in their own right, so nothing has to call them.
 
 part of trajectory
 

@@ -139,6 +139,15 @@ spec fn Trajectory.must_not_fire(self, why: Runaway, cutoffs: Cutoffs) -> Bool {
   }
 }
 
+// This is `step` in a form that claims can call.
+fn stepped(trajectory: Trajectory, cutoffs: Cutoffs) -> (Trajectory, Runaway?)? {
+  if trajectory.has_died_out() and trajectory.given == trajectory.doses.size { return none }
+
+  var next = copy trajectory
+  runaway = next.step(cutoffs)
+  (next, runaway)
+}
+
 const no_cutoffs = Cutoffs { max_count: 1 << 56, max_events: 1 << 56 }
 
 // The history itself: where a trajectory is after so many steps, or none if it has fewer. No
@@ -246,6 +255,37 @@ pub spec fn Trajectory.runs_away(
     and there.must_give_up(why, cutoffs)
 }
 
+// The most steps that a run could still take.
+pub spec fn Trajectory.steps_left(self, cutoffs: Cutoffs) -> Int {
+  max(cutoffs.max_events - @events, 0) + @doses.size - @given
+}
+
+// Where a trajectory is after every step up to and including `time`, or else why it can't get
+// there.
+pub spec fn advanced(from: Trajectory, time: F64, cutoffs: Cutoffs) -> (Trajectory, Runaway?)? {
+  decreases from.steps_left(cutoffs)
+
+  if not from.is_due(time) { return (from, none) }
+  (next, runaway) = try stepped(from, cutoffs)
+  if runaway is not none { return (next, runaway) }
+  advanced(next, time, cutoffs)
+}
+
+pub proof fn pausing_changes_nothing(from: Trajectory, pause: F64, time: F64, cutoffs: Cutoffs) {
+  require pause <= time
+  claim if advanced(from, pause, cutoffs) is some((paused, none)) {
+    identical(advanced(paused, time, cutoffs), advanced(from, time, cutoffs))
+  }
+
+  decreases from.steps_left(cutoffs)
+
+  if from.is_due(pause) and stepped(from, cutoffs) is some((next, none)) {
+    pausing_changes_nothing(next, pause, time, cutoffs)
+  }
+}
+
+// This is a promise, so nothing has to call it. The claims about a real callback, in callback.stet,
+// go by `advanced`, and this says that what it gives is the one history's.
 pub proof fn advancing_follows_the_history(
   first: Trajectory,
   from: Trajectory,

@@ -126,11 +126,6 @@ pub fn Trajectory.time_of_death(self) -> F64? {
 
 pub fn Trajectory.steps(self) -> Size { @events + @given }
 
-// The most steps that a run could still take.
-pub spec fn Trajectory.steps_left(self, cutoffs: Cutoffs) -> Int {
-  max(cutoffs.max_events - @events, 0) + @doses.size - @given
-}
-
 // Like `last_event`, this is the start if there hasn't been one.
 pub fn Trajectory.last_dose(self) -> Instant {
   if @given == 0 { Instant.start() } else { Instant.at(@doses[@given - 1].time) }
@@ -156,39 +151,6 @@ fn Trajectory.is_event_due(self, time: F64) -> Bool {
   claim result == @has_event_by(time)
 
   not @has_died_out() and @wait.end.time <= time
-}
-
-// This is `step` in a form that claims can call.
-fn stepped(trajectory: Trajectory, cutoffs: Cutoffs) -> (Trajectory, Runaway?)? {
-  if trajectory.has_died_out() and trajectory.given == trajectory.doses.size { return none }
-
-  var next = copy trajectory
-  runaway = next.step(cutoffs)
-  (next, runaway)
-}
-
-// Where a trajectory is after every step up to and including `time`, or else why it can't get
-// there.
-pub spec fn advanced(from: Trajectory, time: F64, cutoffs: Cutoffs) -> (Trajectory, Runaway?)? {
-  decreases from.steps_left(cutoffs)
-
-  if not from.is_due(time) { return (from, none) }
-  (next, runaway) = try stepped(from, cutoffs)
-  if runaway is not none { return (next, runaway) }
-  advanced(next, time, cutoffs)
-}
-
-pub proof fn pausing_changes_nothing(from: Trajectory, pause: F64, time: F64, cutoffs: Cutoffs) {
-  require pause <= time
-  claim if advanced(from, pause, cutoffs) is some((paused, none)) {
-    identical(advanced(paused, time, cutoffs), advanced(from, time, cutoffs))
-  }
-
-  decreases from.steps_left(cutoffs)
-
-  if from.is_due(pause) and stepped(from, cutoffs) is some((next, none)) {
-    pausing_changes_nothing(next, pause, time, cutoffs)
-  }
 }
 
 // Takes the next step, or else says why it couldn't. It's `inline`, as is all that fires an event,
