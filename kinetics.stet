@@ -11,6 +11,7 @@ must not panic
 
 import ./engine/dose
 import ./engine/instant { Instant }
+import ./engine/limits { most_molecules, most_steps }
 import ./engine/network { Network }
 import ./engine/rule
 import ./engine/trajectory {
@@ -34,7 +35,7 @@ pub type Change = watcher.Change
 pub type Dose = dose.Dose
 
 // The highest that `max_count` or `max_events` can be, which is 2^56. Give it for "no limit".
-export const highest_cutoff: Size = Size.largest()
+export const highest_cutoff: Size = min(most_molecules, most_steps)
 
 // Why a run with watches is calling back.
 pub type Occasion =

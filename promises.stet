@@ -46,7 +46,7 @@ spec fn is_nth_change(
 ) -> Bool {
   opaque
 
-  any step in 1..=Size.largest() {
+  any step in 1..=most_steps {
     is_change(change, first, watches, step, n)
       and first.after(step) is some(there)
       and counts == there.counts
@@ -109,9 +109,7 @@ spec fn Request.keeps_to_cutoffs(self, ended: Outcome, steps: Int) -> Bool {
     and ended.counts.all(count => count <= @cutoffs.max_count)
     and match ended.ending {
       :ran_away(:too_many_molecules(species)) => @may_overgrow(species, ended.counts)
-      :ran_away(:too_many_events) => (ended.events == @cutoffs.max_events
-          and not @first.network.is_dead(ended.counts))
-        or (not @first.doses.is_empty() and steps == 1 << 56)
+      :ran_away(:too_many_events) => @has_no_event_left(ended, steps)
       else => true
     }
 }
@@ -123,6 +121,12 @@ spec fn Request.may_overgrow(self, species: Species, counts: [Size]) -> Bool {
       rule.reaction.can_fire(counts)
         and rule.reaction.overgrows(species, counts, @cutoffs.max_count)
     }
+}
+
+// `max_events` have fired in a system that could go on, or doses helped to use up all the steps.
+spec fn Request.has_no_event_left(self, ended: Outcome, steps: Int) -> Bool {
+  (ended.events == @cutoffs.max_events and not @first.network.is_dead(ended.counts))
+    or (not @first.doses.is_empty() and steps == most_steps)
 }
 
 // All that's promised of the watches when a run has ended.

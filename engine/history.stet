@@ -118,7 +118,7 @@ pub spec fn Trajectory.must_give_up(self, why: Runaway, cutoffs: Cutoffs) -> Boo
 spec fn Trajectory.must_withhold(self, dose: Dose, why: Runaway, cutoffs: Cutoffs) -> Bool {
   match why {
     :too_many_molecules(species) => dose.overgrows(species, @counts, cutoffs.max_count)
-    :too_many_events => @steps() == 1 << 56
+    :too_many_events => @steps() == most_steps
     :too_fast => false
   }
 }
@@ -134,7 +134,7 @@ spec fn Trajectory.must_not_fire(self, why: Runaway, cutoffs: Cutoffs) -> Bool {
   match why {
     :too_many_molecules(species) =>
       @next_reaction() is some(reaction) and reaction.overgrows(species, @counts, cutoffs.max_count)
-    :too_many_events => @events == cutoffs.max_events or @steps() == 1 << 56
+    :too_many_events => @events == cutoffs.max_events or @steps() == most_steps
     :too_fast => @propensities.total() == F64.infinity()
   }
 }
@@ -148,7 +148,7 @@ fn stepped(trajectory: Trajectory, cutoffs: Cutoffs) -> (Trajectory, Runaway?)? 
   (next, runaway)
 }
 
-const no_cutoffs = Cutoffs { max_count: 1 << 56, max_events: 1 << 56 }
+const no_cutoffs = Cutoffs { max_count: most_molecules, max_events: most_steps }
 
 // The history itself: where a trajectory is after so many steps, or none if it has fewer. No
 // moment or cutoff comes into it.

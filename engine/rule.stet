@@ -2,6 +2,8 @@
 
 part mass_action
 
+import ./limits { most_molecules }
+
 // A kind of molecule, named by its position in the list of counts.
 pub type Species = Size
 
@@ -34,7 +36,7 @@ pub spec fn Reaction.can_fire(self, counts: [Size]) -> Bool {
 
 // Firing wouldn't make a count too large to store.
 pub spec fn Reaction.has_room(self, counts: [Size]) -> Bool {
-  every species in 0..counts.size { counts[species] + @net_change(species) <= 1 << 56 }
+  every species in 0..counts.size { counts[species] + @net_change(species) <= most_molecules }
 }
 
 // Firing would make more of this species, and take it above `max_count`.

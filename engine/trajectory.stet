@@ -6,6 +6,7 @@ import random
 
 import ./dose { Dose }
 import ./instant { Instant }
+import ./limits { most_molecules, most_steps }
 import ./network { Network }
 import ./rule { Reaction, Rule, Species, only_reactants_matter }
 import ./sum_tree { SumTree }
@@ -58,7 +59,7 @@ pub type Trajectory {
   claim every index in 0..@propensities.size { is_current(@network, @propensities, @counts, index) }
   claim @wait.pace == @propensities.total()
   claim every dose in @doses { dose.species < @counts.size and dose.time > 0.0 }
-  claim @given <= @doses.size and @events + @given <= 1 << 56
+  claim @given <= @doses.size and @events + @given <= most_steps
 
 // A reaction's weight is the propensity that the counts give it. So it has a chance of coming next
 // exactly when it can fire.
@@ -175,8 +176,7 @@ pub inline fn Trajectory.step(edit self, cutoffs: Cutoffs) -> Runaway? {
   }
 }
 
-// Every step may be a flip, and a tally can't count more of those than this.
-fn Trajectory.is_out_of_steps(self) -> Bool { @events + @given == Size.largest() }
+fn Trajectory.is_out_of_steps(self) -> Bool { @events + @given == most_steps }
 
 fn Trajectory.give_dose(edit self, cutoffs: Cutoffs) -> Runaway? {
   proved require @given < @doses.size
@@ -307,7 +307,7 @@ fn add_molecules(
     is_current(network, propensities, counts, index)
   }
 
-  proved require species < counts.size and 0 <= counts[species] + change <= 1 << 56
+  proved require species < counts.size and 0 <= counts[species] + change <= most_molecules
   claim propensities.size == network.rules.size
   claim every index in 0..propensities.size { is_current(network, propensities, counts, index) }
   claim counts == (old counts).with_item_at(species, (old counts)[species] + change)

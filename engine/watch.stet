@@ -3,6 +3,7 @@
 part reading
 
 import ./instant { Instant }
+import ./limits { most_flips }
 import ./rule { Species }
 import ./span { Span }
 
@@ -73,7 +74,7 @@ pub fn RunningTally.stay(edit self, duration: F64) {
 }
 
 pub fn RunningTally.enter(edit self, side: Side) {
-  proved require @flips < 1 << 56
+  proved require @flips < most_flips
 
   if (@side, side) is (:low, :high) | (:high, :low) { @flips += 1 }
   @side = side

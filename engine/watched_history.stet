@@ -132,7 +132,7 @@ pub proof fn watcher_starts_right(watcher: Watcher, first: Trajectory) {
 }
 
 pub proof fn watcher_is_ready(watcher: Watcher, first: Trajectory, steps: Int) {
-  require watcher.is_after(first, steps), 0 <= steps < 1 << 56
+  require watcher.is_after(first, steps), 0 <= steps < most_steps
   claim watcher.is_ready()
 }
 

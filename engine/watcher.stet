@@ -3,6 +3,7 @@
 part watcher_spec, watched_history
 
 import ./instant { Instant }
+import ./limits { most_flips, most_species, most_steps }
 import ./rule { Rule, Species }
 import ./span { Span }
 import ./trajectory { Trajectory }
@@ -47,7 +48,7 @@ pub type Watcher {
 }
   claim @readings.size == @watches.size and @standings.size == @watches.size
   claim every watch in @watches { watch.is_valid(@counts.size, @max_count) }
-  claim @counts.size <= 1 << 56 and every count in @counts { count <= @max_count }
+  claim @counts.size <= most_species and every count in @counts { count <= @max_count }
   claim are_weights_of(@weights, @watches)
   claim every position, watch in @watches {
     @readings[position] == weighted_sum(watch.terms, @counts)
@@ -221,7 +222,7 @@ fn Watcher.move_readings(edit self, species: Species, change: Int) {
 
 fn Watcher.decide_sides(edit self, now: Instant) {
   proved require @has_every_candidate()
-  proved require every standing in @standings { standing.tally.flips < 1 << 56 }
+  proved require every standing in @standings { standing.tally.flips < most_flips }
   claim @follows(old self, now)
 
   @changes.clear()

@@ -35,7 +35,7 @@ spec fn Watcher.has_every_candidate(self) -> Bool {
 pub spec fn Watcher.is_ready(self) -> Bool {
   every position, watch in @watches {
     @standings[position].holds_at(watch, @readings[position])
-      and @standings[position].tally.flips < 1 << 56
+      and @standings[position].tally.flips < most_flips
   }
 }
 
