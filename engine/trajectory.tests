@@ -1,3 +1,5 @@
+import /tests/helpers { usual_cutoffs }
+
 // There are few species and few molecules, so that reactions often compete and often run dry. Rates
 // are whole numbers, so that sums of propensities hardly depend on the order they're added in.
 type Few = Int where 0 <= it <= 3
@@ -71,8 +73,6 @@ fn plain_history(
 
   history
 }
-
-const generous = Cutoffs { max_count: 1000, max_events: 1000 }
 
 fn expect_textbook_history(
   reactions: [Reaction],
@@ -158,8 +158,9 @@ test "an event counts from its own moment on" {
   network = Network([Reaction { reactants: [0], products: [], rate: 1.0 }], 1)
   var trajectory = Trajectory(network, [1], 7)
   due = trajectory.wait.end.time
-  expect trajectory.advance_to(due.nextafter(0.0), generous) is none and trajectory.counts == [1]
-  expect trajectory.advance_to(due, generous) is none and trajectory.counts == [0]
+  expect trajectory.advance_to(due.nextafter(0.0), usual_cutoffs) is none
+    and trajectory.counts == [1]
+  expect trajectory.advance_to(due, usual_cutoffs) is none and trajectory.counts == [0]
 }
 
 test "however late a moment is, it has the events before it and no others" (seed: u64) {
@@ -194,7 +195,7 @@ test "a dose comes after an event at its own time, and before one that's any lat
   (time, events) = each((due, 1), (due.nextafter(0.0), 0))
   wash = [Dose { time, species: 0, amount: -1 }]
   var trajectory = Trajectory(network, [1], 7, wash)
-  expect trajectory.advance_to(due, generous) is none
+  expect trajectory.advance_to(due, usual_cutoffs) is none
   expect trajectory.events == events and trajectory.last_step == :dose(0, events - 1)
 }
 
@@ -204,7 +205,7 @@ test "a dose is no event and draws nothing, even if it kills or revives the syst
   var trajectory = Trajectory(network, [0], seed, doses)
   before = drawn(trajectory.rng).0
   for count in [3, 5, 5, 0, 4] {
-    expect trajectory.step(Cutoffs { ..generous, max_events: 0 }) is none
+    expect trajectory.step(Cutoffs { ..usual_cutoffs, max_events: 0 }) is none
     expect trajectory.counts == [count] and trajectory.events == 0
     expect drawn(trajectory.rng).0 == before
   }
@@ -214,7 +215,7 @@ test "a system that's started by a dose waits as long as one that needed none" (
   network = Network([fading], 1)
   doses = [Dose { time: 2.0, species: 0, amount: 3 }]
   var late = Trajectory(network, [0], seed, doses)
-  expect late.advance_to(2.0, generous) is none
+  expect late.advance_to(2.0, usual_cutoffs) is none
   expect late.wait.end.time.is_near(2.0 + Trajectory(network, [3], seed).wait.end.time, 1e-14)
 }
 

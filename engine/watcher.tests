@@ -1,12 +1,7 @@
-import ./rule { Reaction, Species }
-import ./watch { Term }
-
-fn watching(terms: [(Species, Int)], low: Int, high: Int) -> Watch {
-  Watch { terms: terms.map(((species, weight)) => Term { species, weight }), low, high }
-}
+import /tests/helpers { reaction, watching }
 
 fn turning(reactants: List<Species>, products: List<Species>) -> Rule {
-  Rule(Reaction { reactants, products, rate: 1.0 })
+  Rule(reaction(reactants, products, 1.0))
 }
 
 test "one event's changes come once each, in the order of the watches" {

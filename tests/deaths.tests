@@ -2,18 +2,17 @@
 
 import kinetics { Dose, Model, Outcome }
 
-import ./recording {
-  change, pairing, reaction, record, record_dosed, rounded, usual_cutoffs, watching,
+import ./helpers {
+  change, pairing, pairs, reaction, record, rounded, singles, usual_cutoffs, watching,
 }
 
 // With seed 1, none of these tests runs it for long enough to fire an event.
 fn slow_decay(count: Size = 3) -> Model { Model([reaction([0], [], 0.001)], [count, 0]) }
 
-fn reactant(amount: Int, time: F64) -> Dose { Dose { time, species: 0, amount } }
-const wash = reactant(-10, 50.0)
+const wash = singles(-10, 50.0)
 
 fn run(model: Model, doses: [Dose], times: [F64] = [100.0], stop_after: Int? = none) -> Outcome {
-  record_dosed(model, times, [], doses, stop_after: stop_after).ended.outcome
+  record(model, times, [], doses, stop_after: stop_after).ended.outcome
 }
 
 test "a system that a wash kills died at the wash, which is still no event" {
@@ -23,17 +22,17 @@ test "a system that a wash kills died at the wash, which is still no event" {
 }
 
 test "doses that leave a dead system dead don't move its death" {
-  bystander = Dose { time: 80.0, species: 1, amount: 5 }
-  expect run(slow_decay(), [wash, reactant(-10, 70.0), bystander]).time_of_death == 50.0
+  bystander = pairs(5, 80.0)
+  expect run(slow_decay(), [wash, singles(-10, 70.0), bystander]).time_of_death == 50.0
 }
 
 test "a dose that revives a system cancels its death" {
-  ended = run(slow_decay(), [wash, reactant(2, 60.0)])
+  ended = run(slow_decay(), [wash, singles(2, 60.0)])
   expect ended.ending == :finished and ended.counts == [2, 0] and ended.time_of_death is none
 }
 
 test "a revived system dies anew, even if it lived for no time" {
-  ended = run(slow_decay(), [wash, reactant(2, each(60.0, 70.0)), reactant(-10, 70.0)])
+  ended = run(slow_decay(), [wash, singles(2, each(60.0, 70.0)), singles(-10, 70.0)])
   expect ended.ending == :died_out and ended.time_of_death == 70.0
 }
 
@@ -45,7 +44,7 @@ test "a system that an event kills died at that event, whatever is washed out la
 }
 
 test "a wash can kill a system after its last event, and without taking every molecule" {
-  ended = run(pairing(), [reactant(-2, 3.0)])
+  ended = run(pairing(), [singles(-2, 3.0)])
   expect ended.ending == :died_out and ended.counts == [1, 2]
   expect rounded(ended.last_event_time) == 1.4315 and ended.time_of_death == 3.0
 }
@@ -60,7 +59,7 @@ test "a run that ends before the death has no time of death" {
 test "a dead system has its time of death even if the run is stopped or given up" {
   stopped = run(slow_decay(), [wash], [60.0, 100.0], stop_after: 1)
   expect stopped.ending == :stopped and stopped.time_of_death == 50.0
-  flooded = run(slow_decay(), [wash, reactant(2000, 70.0)])
+  flooded = run(slow_decay(), [wash, singles(2000, 70.0)])
   expect flooded.ending == :ran_away(:too_many_molecules(0))
   expect flooded.counts == [0, 0] and flooded.time_of_death == 50.0
 }
@@ -88,8 +87,8 @@ test "with two rivals in the other order, the other one wins, at the same time" 
 }
 
 test "a system that could never fire died at 0" {
-  unborn = run(slow_decay(0), [reactant(5, 2.0)], [1.0])
+  unborn = run(slow_decay(0), [singles(5, 2.0)], [1.0])
   expect unborn.ending == :died_out and unborn.time_of_death == 0.0
-  started = run(slow_decay(0), [reactant(5, 2.0)], [1.0, 3.0])
+  started = run(slow_decay(0), [singles(5, 2.0)], [1.0, 3.0])
   expect started.ending == :finished and started.time_of_death is none
 }

@@ -2,13 +2,11 @@
 
 import kinetics { BadDose, BadRun, BadWatch, Cutoffs, Dose, Model, Outcome, Watch }
 
-import ./recording {
-  Recording, change, moments, pairing, reaction, record, record_dosed, rounded, sample, tally,
+import ./helpers {
+  Recording, change, moments, pairing, pairs, reaction, record, rounded, sample, singles, tally,
   usual_cutoffs, watching,
 }
 
-fn singles(amount: Int, time: F64) -> Dose { Dose { time, species: 0, amount } }
-fn pairs(amount: Int, time: F64) -> Dose { Dose { time, species: 1, amount } }
 const five_pairs = watching([(1, 1)], 0, 5)
 
 fn outcome(run: Recording) -> Outcome {
@@ -22,7 +20,7 @@ fn outcome(run: Recording) -> Outcome {
 
 test "a dose is in the sample at its time, and isn't an event" {
   cutoffs = Cutoffs { ..usual_cutoffs, max_events: each(1_000_000, 3) }
-  run = record_dosed(pairing(), moments, [], [pairs(10, 1.0)], cutoffs)
+  run = record(pairing(), moments, [], [pairs(10, 1.0)], cutoffs)
   expect run.calls == [sample(0.0, [7, 0]), sample(1.0, [5, 11]), sample(100.0, [1, 13])]
   expect outcome(run) == Outcome {
     ending: :died_out,
@@ -35,12 +33,12 @@ test "a dose is in the sample at its time, and isn't an event" {
 
 test "doses at one time come in the list's order, and a wash takes only what's there" {
   doses = [pairs(-5, 2.0), pairs(4, 2.0)]
-  expect record_dosed(pairing(), moments, [], doses).calls[2] == sample(100.0, [1, 5])
-  expect record_dosed(pairing(), moments, [], doses.reversed()).calls[2] == sample(100.0, [1, 2])
+  expect record(pairing(), moments, [], doses).calls[2] == sample(100.0, [1, 5])
+  expect record(pairing(), moments, [], doses.reversed()).calls[2] == sample(100.0, [1, 2])
 }
 
 test "a watch reports a dose's change with the dose's time" {
-  run = record_dosed(pairing(), moments, [five_pairs], [pairs(10, 1.0), pairs(-100, 3.0)])
+  run = record(pairing(), moments, [five_pairs], [pairs(10, 1.0), pairs(-100, 3.0)])
   expect run.calls == [
     sample(0.0, [7, 0]),
     change(1.0, 0, :low, :high, [5, 11]),
@@ -52,7 +50,7 @@ test "a watch reports a dose's change with the dose's time" {
 }
 
 test "a pulse that takes no time still flips a watch twice" {
-  run = record_dosed(pairing(), moments, [five_pairs], [pairs(10, 1.0), pairs(-100, 1.0)])
+  run = record(pairing(), moments, [five_pairs], [pairs(10, 1.0), pairs(-100, 1.0)])
   expect run.calls[1..] == [
     change(1.0, 0, :low, :high, [5, 11]),
     change(1.0, 0, :high, :low, [5, 0]),
@@ -64,7 +62,7 @@ test "a pulse that takes no time still flips a watch twice" {
 
 test "a stop at a dose's change ends the run just after that dose" {
   doses = [pairs(10, 1.0), pairs(-100, 1.0)]
-  run = record_dosed(pairing(), moments, [five_pairs], doses, stop_after: 2)
+  run = record(pairing(), moments, [five_pairs], doses, stop_after: 2)
   expect run.calls[1..] == [change(1.0, 0, :low, :high, [5, 11])]
   expect outcome(run) == Outcome {
     ending: :stopped,
@@ -79,7 +77,7 @@ test "a stop at a dose's change ends the run just after that dose" {
 
 test "a dose that would pass the cutoff isn't given" {
   doses = [pairs(each(1000, Int.max_value()), 1.0), pairs(-1000, 1.0)]
-  run = record_dosed(pairing(), moments, [five_pairs], doses[..each(1, 2)])
+  run = record(pairing(), moments, [five_pairs], doses[..each(1, 2)])
   expect run.calls == [sample(0.0, [7, 0])] and rounded(run.ended.time_watched) == 0.5780
   expect outcome(run) == Outcome {
     ending: :ran_away(:too_many_molecules(1)),
@@ -91,19 +89,19 @@ test "a dose that would pass the cutoff isn't given" {
 }
 
 test "a dose may reach the cutoff, at the last moment" {
-  run = record_dosed(pairing(), moments, [], [pairs(997, 100.0)])
+  run = record(pairing(), moments, [], [pairs(997, 100.0)])
   expect run.calls[2] == sample(100.0, [1, 1000]) and outcome(run).ending == :died_out
 }
 
 test "an empty dose, and one after the last moment, change nothing" {
   doses = [each(pairs(0, 1.0), singles(0, 1.0)), each(pairs(1000, 101.0), singles(9, 101.0))]
   watches = [five_pairs][..each(0, 1)]
-  expect record_dosed(pairing(), moments, watches, doses) == record(pairing(), moments, watches)
-  expect record_dosed(pairing(), [], watches, doses) == record(pairing(), [], watches)
+  expect record(pairing(), moments, watches, doses) == record(pairing(), moments, watches)
+  expect record(pairing(), [], watches, doses) == record(pairing(), [], watches)
 }
 
 test "a wash calls off an event whose molecules it took" {
-  run = record_dosed(pairing(), moments, [], [singles(-4, 1.4)])
+  run = record(pairing(), moments, [], [singles(-4, 1.4)])
   expect outcome(run) == Outcome {
     ending: :died_out,
     counts: [1, 1],
@@ -114,7 +112,7 @@ test "a wash calls off an event whose molecules it took" {
 }
 
 test "washing the reactants out for a while puts the rest of the history off by as long" {
-  run = record_dosed(pairing(), moments, [], [singles(-9, 1.0), singles(5, 11.0)])
+  run = record(pairing(), moments, [], [singles(-9, 1.0), singles(5, 11.0)])
   expect outcome(run) == Outcome {
     ending: :died_out,
     counts: [1, 3],
@@ -125,8 +123,8 @@ test "washing the reactants out for a while puts the rest of the history off by 
 }
 
 test "a dose revives a system that had died out" {
-  expect outcome(record_dosed(pairing(), [1e3], [], [singles(1, 50.0)])).counts == [0, 4]
-  expect outcome(record_dosed(pairing(), moments, [], [singles(1, 100.0)])) == Outcome {
+  expect outcome(record(pairing(), [1e3], [], [singles(1, 50.0)])).counts == [0, 4]
+  expect outcome(record(pairing(), moments, [], [singles(1, 100.0)])) == Outcome {
     ending: :finished,
     counts: [2, 3],
     events: 3,
@@ -137,24 +135,18 @@ test "a dose revives a system that had died out" {
 
 test "a run that's given up was watched until its last dose, and gets no later one" {
   one_event = Cutoffs { ..usual_cutoffs, max_events: 1 }
-  run = record_dosed(
-    pairing(),
-    moments,
-    [five_pairs],
-    [pairs(0, 1.25), singles(-9, 2.0)],
-    one_event,
-  )
+  run = record(pairing(), moments, [five_pairs], [pairs(0, 1.25), singles(-9, 2.0)], one_event)
   expect outcome(run).ending == :ran_away(:too_many_events) and outcome(run).counts == [5, 1]
   expect run.ended.time_watched == 1.25 and run.ended.tallies == [tally(:low, 0, low: 1.25)]
 }
 
 test "rates that a dose makes overflow end the run only after its time" {
   assembly = Model([reaction(List.filled(100, 0), [1], 1e300), reaction([], [1], 1.0)], [0, 0])
-  flooded = record_dosed(assembly, moments, [], [singles(1000, 1.0)])
+  flooded = record(assembly, moments, [], [singles(1000, 1.0)])
   expect flooded.calls.size == 2 and outcome(flooded).ending == :ran_away(:too_fast)
 
-  rinsed = record_dosed(assembly, moments, [], [singles(1000, 1.0), singles(-1000, 1.0)])
-  expect rinsed.calls == record(assembly, moments, []).calls
+  rinsed = record(assembly, moments, [], [singles(1000, 1.0), singles(-1000, 1.0)])
+  expect rinsed.calls == record(assembly, moments).calls
 }
 
 test "the first dose with a fault is refused, for its first fault" {

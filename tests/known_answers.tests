@@ -1,14 +1,11 @@
 // Simple models, against answers that were worked out by hand. The seeds are fixed, so these tests
 // always give the same result.
 
-import kinetics { Cutoffs, Dose, Model, Outcome, Reaction, Species }
+import kinetics { Cutoffs, Dose, Model, Outcome }
+
+import ./helpers { generous, reaction }
 
 const runs = 4000
-const generous = Cutoffs { max_count: 1_000_000, max_events: 1_000_000 }
-
-fn reaction(reactants: List<Species>, products: List<Species>, rate: F64) -> Reaction {
-  Reaction { reactants, products, rate }
-}
 
 fn outcomes_at(model: Model, time: F64) -> List<Outcome> {
   List.filled_by(runs, seed => model.simulate(u64(seed), [time], generous, (_, _) => :proceed))

@@ -3,7 +3,7 @@
 import kinetics { Change, Cutoffs, Dose, Model, Reaction, Side }
 import random
 
-import ./recording { Recording, reaction, record_dosed, rounded, watching }
+import ./helpers { Recording, reaction, record, rounded, watching }
 
 const one_day = 86_400.0
 const next_float = one_day.nextafter(F64.infinity())
@@ -16,21 +16,21 @@ fn relay() -> Model {
 
 test "a stay that a dose begins ends at its event's true time" {
   decay = Model([reaction([0], [], 1e12)], [0])
-  run = record_dosed(decay, [one_day + 1.0], [watching([(0, 1)], 0, 1)], one_molecule)
+  run = record(decay, [one_day + 1.0], [watching([(0, 1)], 0, 1)], one_molecule)
   expect run.changes().map(change => change.time) == [one_day, next_float]
   tally = run.ended.tallies[0]
   expect tally.side == :low and tally.flips == 2 and tally.time_high.is_near(1.2138e-12, 5e-17)
 }
 
 test "a stay has its length even if both of its changes are reported at one time" {
-  run = record_dosed(relay(), [one_day + 1.0], [watching([(1, 1)], 0, 1)], one_molecule)
+  run = record(relay(), [one_day + 1.0], [watching([(1, 1)], 0, 1)], one_molecule)
   expect run.changes().map(change => change.time) == [next_float, next_float]
   expect run.ended.tallies[0].time_high.is_near(8.5356e-13, 5e-18)
 }
 
 test "a stop at a change adds no time to the side just entered" {
   watches = [watching([(1, 1)], 0, 1)]
-  run = record_dosed(relay(), [one_day + 1.0], watches, one_molecule, stop_after: 1)
+  run = record(relay(), [one_day + 1.0], watches, one_molecule, stop_after: 1)
   tally = run.ended.tallies[0]
   expect tally.side == :high and tally.flips == 1 and tally.time_high == 0.0
   expect run.ended.time_watched == next_float
@@ -66,7 +66,7 @@ fn burst(seed: u64, ignition: Ignition, stop_after: Int?) -> Recording {
   }
 
   cutoffs = Cutoffs { max_count: 1000, max_events: 40 }
-  record_dosed(Model(reactions, start), [1e301], watches, doses, cutoffs, seed, stop_after)
+  record(Model(reactions, start), [1e301], watches, doses, cutoffs, seed, stop_after)
 }
 
 // How long a watch that starts on `first` is on each side by `end`, going by its changes' times.
@@ -119,6 +119,6 @@ test "the made-up bursts often have a watch that flips again and again" {
 test "stays that round up to more than the largest float still add up to the time watched" {
   decay = Model([reaction([0], [], 1.0)], [0])
   doses = [Dose { time: 6.979562723264038e307, species: 0, amount: 1 }]
-  tally = record_dosed(decay, [F64.max_value()], [watching([(0, 1)], 0, 1)], doses).ended.tallies[0]
+  tally = record(decay, [F64.max_value()], [watching([(0, 1)], 0, 1)], doses).ended.tallies[0]
   expect tally.time_low == F64.max_value() and rounded(tally.time_high) == 1.2138
 }

@@ -4,7 +4,7 @@ import kinetics {
   BadRun, BadWatch, Change, Cutoffs, Model, Occasion, Reaction, Side, Species, Tally, Watch,
 }
 
-import ./recording {
+import ./helpers {
   Call, Recording, change, moments, pairing, reaction, record, rounded, sample, tally,
   usual_cutoffs, watching,
 }
@@ -90,16 +90,16 @@ test "a reaction that changes nothing is an event, and changes no watch" {
   expect ended.ending == :finished and ended.counts == [1] and ended.time_of_death is none
   expect ended.events == 6 and rounded(ended.last_event_time) == 8.0509
 
-  cut_short = record(idling, [10.0], watches, Cutoffs { ..usual_cutoffs, max_events: 3 })
+  cut_short = record(idling, [10.0], watches, cutoffs: Cutoffs { ..usual_cutoffs, max_events: 3 })
   expect cut_short.calls.is_empty() and rounded(cut_short.ended.outcome.last_event_time) == 3.2619
   expect cut_short.ended.outcome.ending == :ran_away(:too_many_events)
 }
 
 test "a moment of -0 is reported as it was given, but the time watched isn't negative" {
-  run = record(pairing(), [-0.0, 1.0], [])
+  run = record(pairing(), [-0.0, 1.0])
   expect run.calls == [sample(0.0, [7, 0]), sample(1.0, [5, 1])]
   expect run.calls[0].0 is :sample(time) and time.bits() == (-0.0).bits()
-  expect record(pairing(), [-0.0], []).ended.time_watched.bits() == 0
+  expect record(pairing(), [-0.0]).ended.time_watched.bits() == 0
 }
 
 test "with no moments, nothing is watched" {
@@ -112,7 +112,7 @@ test "an event that a cutoff forbids changes no watch" {
   watches = [watching([(0, 1)], 0, 3), watching([(0, 1)], 0, 4)]
   cutoffs =
     each(Cutoffs { ..usual_cutoffs, max_count: 3 }, Cutoffs { ..usual_cutoffs, max_events: 3 })
-  run = record(Model([reaction([], [0], 1.0)], [0]), [0.0, 100.0], watches, cutoffs)
+  run = record(Model([reaction([], [0], 1.0)], [0]), [0.0, 100.0], watches, cutoffs: cutoffs)
   expect calls(run) == [sample(0.0, [0]), change(3.2619, 0, :low, :high, [3])]
   expect run.ended.outcome.ending
     == :ran_away(if cutoffs.max_count == 3 { :too_many_molecules(0) } else { :too_many_events })
@@ -121,14 +121,14 @@ test "an event that a cutoff forbids changes no watch" {
 }
 
 test "a run that's given up was watched until its last sample, if that's after its last event" {
-  run = record(pairing(), moments, [two_pairs], Cutoffs { ..usual_cutoffs, max_events: 1 })
+  run = record(pairing(), moments, [two_pairs], cutoffs: Cutoffs { ..usual_cutoffs, max_events: 1 })
   expect run.ended.time_watched == 1.0 and run.ended.tallies == [tally(:low, 0, low: 1.0)]
 }
 
 test "the largest counts are read exactly, and larger weights are refused" {
   model = Model([], [1 << 56, (1 << 56) - 1])
   cutoffs = Cutoffs { ..usual_cutoffs, max_count: 1 << 56 }
-  run = record(model, [5.0], [watching([(0, 32), (1, -32)], 0, 32)], cutoffs)
+  run = record(model, [5.0], [watching([(0, 32), (1, -32)], 0, 32)], cutoffs: cutoffs)
   expect run.changes().is_empty() and run.ended.tallies == [tally(:high, 0, high: 5.0)]
 
   heavy = watching([(0, 33), (1, -32)], 0, 32)
@@ -137,7 +137,7 @@ test "the largest counts are read exactly, and larger weights are refused" {
 
 test "any weights will do if there can be no molecules" {
   watch = watching(List.filled(3, (Size(0), each(Int.min_value(), Int.max_value()))), -1, 0)
-  run = record(Model([reaction([], [], 1.0)], [0]), [5.0], [watch], Cutoffs {
+  run = record(Model([reaction([], [], 1.0)], [0]), [5.0], [watch], cutoffs: Cutoffs {
     ..usual_cutoffs,
     max_count: 0,
   })

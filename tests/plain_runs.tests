@@ -1,5 +1,6 @@
-// Runs with watches and doses, against a slow model. It learns the events from runs that have no
-// watches, gives each dose by hand, and works out every reading afresh after every step.
+// Whole runs, with their watches, doses and deaths, against a slow model. It learns the events from
+// runs that have no watches, gives each dose by hand, and works out every reading afresh after
+// every step.
 
 import kinetics { Change, Cutoffs, Dose, Ending, Model, Outcome, Reaction, Side, Tally, Watch }
 import random
@@ -7,7 +8,7 @@ import random
 import /engine/instant { Instant }
 import /engine/network { Network }
 import /engine/trajectory { Trajectory }
-import ./recording { Call, Recording, record, record_dosed, watching }
+import ./helpers { Call, Recording, record, watching }
 
 data Setup {
   reactions: List<Reaction>,
@@ -55,32 +56,11 @@ fn made_up_with_doses(seed: u64) -> Setup {
 }
 
 fn Setup.run(self, stop_after: Int? = none) -> Recording {
-  if @doses.is_empty() {
-    return record(@model, @times, @watches, @cutoffs, @seed, stop_after)
-  }
-
-  record_dosed(@model, @times, @watches, @doses, @cutoffs, @seed, stop_after)
+  record(@model, @times, @watches, @doses, @cutoffs, @seed, stop_after)
 }
 
 fn Setup.unwatched(self, max_events: Size) -> Outcome {
-  cutoffs = Cutoffs { ..@cutoffs, max_events }
-  if @doses.is_empty() {
-    return @model.simulate(@seed, @times, cutoffs, (_, _) => :proceed)
-  }
-
-  record_dosed(@model, @times, [], @doses, cutoffs, @seed).ended.outcome
-}
-
-fn Setup.samples(self) -> List<Call> {
-  if not @doses.is_empty() { return Setup { ..self, watches: [] }.run().calls }
-
-  var samples = List<Call>()
-  _ = @model.simulate(@seed, @times, @cutoffs, (time, counts) => {
-    samples.push((:sample(time), copy counts))
-    :proceed
-  })
-
-  samples
+  record(@model, @times, [], @doses, Cutoffs { ..@cutoffs, max_events }, @seed).ended.outcome
 }
 
 // The events before each dose are those of a run that has only the doses before it.
@@ -164,7 +144,7 @@ fn plain_death(setup: Setup, history: [Point]) -> F64? {
 
 // Every call of a run that isn't stopped, each with the number of steps before it.
 fn plain_calls(setup: Setup, history: [Point]) -> List<(Call, Int)> {
-  samples = setup.samples()
+  samples = Setup { ..setup, watches: [] }.run().calls
   var calls = List<(Call, Int)>()
   for steps, point in history {
     for position, watch in setup.watches {
