@@ -6,7 +6,7 @@ pub struct Experiment {
     pub copies: usize,
     pub cells: usize,
     /// When each cell that flipped first did, earliest first.
-    pub flips: Vec<f64>,
+    pub first_flip_times: Vec<f64>,
     /// How many flips there were in all the cells, both ways.
     pub all_flips: usize,
     /// The time that all the cells together spent with B on.
@@ -20,11 +20,11 @@ impl Experiment {
         let mut experiment = Experiment { copies, cells, ..Experiment::default() };
         for seed in 0..cells as u64 {
             let life = switch.life(seed)?;
-            experiment.flips.extend(life.first_flip);
+            experiment.first_flip_times.extend(life.first_flip_time);
             experiment.all_flips += life.tally.flips;
             experiment.time_high += life.tally.time_high;
         }
-        experiment.flips.sort_by(f64::total_cmp);
+        experiment.first_flip_times.sort_by(f64::total_cmp);
         Ok(experiment)
     }
 
@@ -35,9 +35,9 @@ impl Experiment {
     /// The time waited for each first flip. It counts the cells that never flipped, since leaving
     /// them out would make a steady switch look hasty.
     pub fn mean_wait(&self) -> Option<f64> {
-        let steady_cells = self.cells - self.flips.len();
-        let watched = self.flips.iter().sum::<f64>() + steady_cells as f64 * DURATION;
-        (!self.flips.is_empty()).then(|| watched / self.flips.len() as f64)
+        let steady_cells = self.cells - self.first_flip_times.len();
+        let watched = self.first_flip_times.iter().sum::<f64>() + steady_cells as f64 * DURATION;
+        (!self.first_flip_times.is_empty()).then(|| watched / self.first_flip_times.len() as f64)
     }
 }
 
@@ -47,14 +47,18 @@ mod tests {
 
     #[test]
     fn few_copies_flip_and_many_hold() {
-        assert!(Experiment::run(10, 40).unwrap().flips.len() >= 36);
-        assert!(Experiment::run(160, 40).unwrap().flips.len() <= 4);
+        assert!(Experiment::run(10, 40).unwrap().first_flip_times.len() >= 36);
+        assert!(Experiment::run(160, 40).unwrap().first_flip_times.len() <= 4);
     }
 
     #[test]
     fn the_mean_wait_counts_cells_that_never_flipped() {
-        let experiment =
-            |flips| Experiment { copies: 10, cells: 3, flips, ..Experiment::default() };
+        let experiment = |first_flip_times| Experiment {
+            copies: 10,
+            cells: 3,
+            first_flip_times,
+            ..Experiment::default()
+        };
         assert_eq!(experiment(vec![10.0, 30.0]).mean_wait(), Some((40.0 + DURATION) / 2.0));
         assert_eq!(experiment(vec![]).mean_wait(), None);
     }

@@ -13,6 +13,7 @@ use switch::{Error, Sample, Switch, DURATION};
 const SIZES: [usize; 5] = [10, 20, 40, 80, 160];
 const SIZE_COLORS: [&str; 5] = ["#e6a100", "#d9541e", "#b0246c", "#6a2ca0", "#1b1f6b"];
 const CELLS: usize = 500;
+const PLOT_INTERVALS: u32 = 2000;
 const TIME_LABEL: &str = "time, in protein lifetimes";
 
 fn main() -> Result<(), Error> {
@@ -39,16 +40,21 @@ fn print_table(experiments: &[Experiment]) {
         println!(
             "{:>6}  {:>18}  {wait:>20}  {:>9}  {:>20.1}",
             experiment.copies,
-            experiment.flips.len(),
+            experiment.first_flip_times.len(),
             experiment.all_flips,
             experiment.percent_high()
         );
     }
 }
 
+/// The even moments at which a cell is sampled for its plot.
+fn plot_times() -> Vec<f64> {
+    (0..=PLOT_INTERVALS).map(|i| DURATION * f64::from(i) / f64::from(PLOT_INTERVALS)).collect()
+}
+
 /// The proteins of the first cell in the experiment of this size.
 fn cell_chart(copies: usize) -> Result<Chart, Error> {
-    let history = Switch::new(copies)?.history(0)?;
+    let history = Switch::new(copies)?.history(0, &plot_times())?;
     let line = |label: &str, color, count: fn(&Sample) -> usize| Line {
         label: label.into(),
         color,
@@ -68,8 +74,10 @@ fn flips_chart(experiments: &[Experiment]) -> Chart {
     let line = |(experiment, color): (&Experiment, _)| {
         let percent = |flipped: usize| 100.0 * flipped as f64 / experiment.cells as f64;
         let mut points = vec![(0.0, 0.0)];
-        points.extend(experiment.flips.iter().zip(1..).map(|(&time, n)| (time, percent(n))));
-        points.push((DURATION, percent(experiment.flips.len())));
+        points.extend(
+            experiment.first_flip_times.iter().zip(1..).map(|(&time, n)| (time, percent(n))),
+        );
+        points.push((DURATION, percent(experiment.first_flip_times.len())));
         Line { label: format!("{} copies", experiment.copies), color, points }
     };
     Chart {
@@ -99,7 +107,7 @@ mod tests {
         let chart = flips_chart(&[Experiment {
             copies: 10,
             cells: 4,
-            flips: vec![3.0, 8.0],
+            first_flip_times: vec![3.0, 8.0],
             ..Experiment::default()
         }]);
         assert_eq!(chart.lines[0].label, "10 copies");

@@ -5,8 +5,9 @@
 //! one slip would change both answers.
 use crate::experiment::Experiment;
 
-const SAMPLES_PER_LIFETIME: usize = 10;
-const SAMPLES: usize = 200 * SAMPLES_PER_LIFETIME;
+/// The chances are kept at the points of an even grid of times. The experiment knows nothing of it.
+const POINTS_PER_LIFETIME: usize = 10;
+const LAST_POINT: usize = 200 * POINTS_PER_LIFETIME;
 
 /// Each array has A's value and then B's.
 #[derive(Clone, Copy)]
@@ -62,7 +63,7 @@ fn moves(cell: Cell, copies: f64) -> Vec<(Cell, f64)> {
     moves
 }
 
-/// For each sample, the chance that a cell hasn't flipped at any time up to it.
+/// For each point of the grid, the chance that a cell hasn't flipped at any time up to it.
 fn chances_of_no_flip(copies: usize) -> Vec<f64> {
     let level = copies as f64;
     // A count is about Poisson, so it's all but never five deviations above its mean.
@@ -82,8 +83,8 @@ fn chances_of_no_flip(copies: usize) -> Vec<f64> {
 
     // No state may lose more in a step than it has. That makes a step about 1/5000 of a lifetime.
     let fastest = leaving.iter().copied().fold(0.0, f64::max);
-    let steps = (fastest / SAMPLES_PER_LIFETIME as f64).ceil() as usize;
-    let step = 1.0 / (steps * SAMPLES_PER_LIFETIME) as f64;
+    let steps = (fastest / POINTS_PER_LIFETIME as f64).ceil() as usize;
+    let step = 1.0 / (steps * POINTS_PER_LIFETIME) as f64;
 
     let start = Cell { proteins: [copies, 0], is_silent: [false, true] };
     let mut chances = vec![0.0; leaving.len()];
@@ -102,18 +103,18 @@ fn chances_of_no_flip(copies: usize) -> Vec<f64> {
     }
 
     let share = steady_share(&no_flip).unwrap();
-    for sample in no_flip.len()..=SAMPLES {
-        no_flip.push(no_flip[sample - 1] * (1.0 - share));
+    for point in no_flip.len()..=LAST_POINT {
+        no_flip.push(no_flip[point - 1] * (1.0 - share));
     }
     no_flip
 }
 
-/// Once cells have forgotten how they started, the same share of those left flips at each sample.
+/// Once cells have forgotten how they started, the same share of those left flips by each point.
 /// Returns that share, if it has stopped changing over the last lifetime.
 fn steady_share(no_flip: &[f64]) -> Option<f64> {
-    let share = |sample: usize| 1.0 - no_flip[sample] / no_flip[sample - 1];
+    let share = |point: usize| 1.0 - no_flip[point] / no_flip[point - 1];
     let latest = no_flip.len() - 1;
-    let earlier = latest.checked_sub(SAMPLES_PER_LIFETIME).filter(|&sample| sample > 0)?;
+    let earlier = latest.checked_sub(POINTS_PER_LIFETIME).filter(|&point| point > 0)?;
     // Until a large cell has had time to flip, the shares are rounding errors, which can be equal.
     let is_real = share(latest) > 1e-12;
     (is_real && (share(latest) / share(earlier) - 1.0).abs() < 0.002).then(|| share(latest))
@@ -121,7 +122,7 @@ fn steady_share(no_flip: &[f64]) -> Option<f64> {
 
 #[test]
 fn rounding_errors_are_not_a_steady_share() {
-    let losing = |share: f64| (0..20).map(|sample| (1.0 - share).powi(sample)).collect::<Vec<_>>();
+    let losing = |share: f64| (0..20).map(|point| (1.0 - share).powi(point)).collect::<Vec<_>>();
     assert_eq!(steady_share(&losing(f64::EPSILON)), None);
     assert_eq!(steady_share(&losing(0.5)), Some(0.5));
 }
@@ -132,18 +133,19 @@ fn assert_agrees(copies: usize, cells: usize) {
     let experiment = Experiment::run(copies, cells).unwrap();
 
     for time in [5, 20, 50, 100, 200] {
-        let chance = 1.0 - no_flip[time * SAMPLES_PER_LIFETIME];
+        let chance = 1.0 - no_flip[time * POINTS_PER_LIFETIME];
         let expected = cells as f64 * chance;
-        let flipped = experiment.flips.iter().filter(|&&flip| flip <= time as f64).count();
+        let flipped =
+            experiment.first_flip_times.iter().filter(|&&first| first <= time as f64).count();
         assert!(
             (flipped as f64 - expected).abs() <= 4.0 * (expected * (1.0 - chance)).sqrt(),
             "{flipped} cells had flipped by {time}, where {expected:.0} should have"
         );
     }
 
-    let between_samples = no_flip.windows(2).map(|pair| (pair[0] + pair[1]) / 2.0);
-    let watched = between_samples.sum::<f64>() / SAMPLES_PER_LIFETIME as f64;
-    let chance = 1.0 - no_flip[SAMPLES];
+    let between_points = no_flip.windows(2).map(|pair| (pair[0] + pair[1]) / 2.0);
+    let watched = between_points.sum::<f64>() / POINTS_PER_LIFETIME as f64;
+    let chance = 1.0 - no_flip[LAST_POINT];
     let (wait, expected) = (experiment.mean_wait().unwrap(), watched / chance);
     assert!(
         (wait / expected - 1.0).abs() <= 4.0 / (cells as f64 * chance).sqrt(),

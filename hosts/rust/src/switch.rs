@@ -13,7 +13,6 @@ const SILENT_GENE_B: usize = 5;
 
 /// How long each cell is watched.
 pub const DURATION: f64 = 200.0;
-const SAMPLES: u32 = 2000;
 
 /// The share of a protein's usual level at which it silences the other gene half the time.
 const SILENCING_LEVEL: f64 = 0.3;
@@ -31,14 +30,13 @@ pub struct Sample {
 
 /// What one cell's switch did in its whole life.
 pub struct Life {
-    pub first_flip: Option<f64>,
+    pub first_flip_time: Option<f64>,
     pub tally: Tally,
 }
 
 pub struct Switch {
     model: Model,
     watch: Watch,
-    times: Vec<f64>,
 }
 
 impl Switch {
@@ -67,18 +65,13 @@ impl Switch {
         counts[FREE_GENE_A] = 1;
         counts[SILENT_GENE_B] = 1;
 
-        let times = (0..=SAMPLES).map(|i| DURATION * f64::from(i) / f64::from(SAMPLES)).collect();
-        Ok(Switch {
-            model: Model::new(&reactions.concat(), &counts)?,
-            watch: lead_of_b(copies),
-            times,
-        })
+        Ok(Switch { model: Model::new(&reactions.concat(), &counts)?, watch: lead_of_b(copies) })
     }
 
-    /// One cell's proteins, at even moments through its life.
-    pub fn history(&self, seed: u64) -> Result<Vec<Sample>, Error> {
+    /// One cell's proteins, at each of `times`.
+    pub fn history(&self, seed: u64, times: &[f64]) -> Result<Vec<Sample>, Error> {
         let mut samples = Vec::new();
-        let outcome = self.model.simulate(seed, &self.times, &CUTOFFS, |time, counts| {
+        let outcome = self.model.simulate(seed, times, &CUTOFFS, |time, counts| {
             samples.push(Sample { time, a: counts[PROTEIN_A], b: counts[PROTEIN_B] });
             Ok(Control::Proceed)
         })?;
@@ -87,18 +80,18 @@ impl Switch {
     }
 
     pub fn life(&self, seed: u64) -> Result<Life, Error> {
-        let mut first_flip = None;
+        let mut first_flip_time = None;
         let watches = std::slice::from_ref(&self.watch);
         let mut ended =
             self.model.simulate_watching(seed, &[DURATION], &CUTOFFS, watches, |occasion, _| {
                 // A cell starts low, so every change is a flip.
                 if let Occasion::Change(change) = occasion {
-                    first_flip.get_or_insert(change.time);
+                    first_flip_time.get_or_insert(change.time);
                 }
                 Ok(Control::Proceed)
             })?;
         check_ending(seed, ended.outcome.ending)?;
-        Ok(Life { first_flip, tally: ended.tallies.remove(0) })
+        Ok(Life { first_flip_time, tally: ended.tallies.remove(0) })
     }
 }
 
@@ -130,23 +123,23 @@ mod tests {
         let switch = Switch::new(10).unwrap();
         let mut flips = 0;
         for seed in 0..10 {
-            let first_flip = switch.life(seed).unwrap().first_flip;
-            let mut times = switch.times.clone();
-            if let Some(time) = first_flip {
+            let first_flip_time = switch.life(seed).unwrap().first_flip_time;
+            let mut times = crate::plot_times();
+            if let Some(time) = first_flip_time {
                 flips += 1;
                 times.extend([f64::from_bits(time.to_bits() - 1), time]);
                 times.sort_by(f64::total_cmp);
             }
-            let history = Switch { times, ..Switch::new(10).unwrap() }.history(seed).unwrap();
+            let history = switch.history(seed, &times).unwrap();
             let seen = history.into_iter().find(|sample| sample.b >= sample.a + 8);
-            assert_eq!(first_flip, seen.map(|sample| sample.time));
+            assert_eq!(first_flip_time, seen.map(|sample| sample.time));
         }
         assert!(flips > 0);
     }
 
     #[test]
     fn a_cell_starts_with_a_on_and_is_sampled_ten_times_a_lifetime() {
-        let history = Switch::new(160).unwrap().history(0).unwrap();
+        let history = Switch::new(160).unwrap().history(0, &crate::plot_times()).unwrap();
         assert_eq!(history[0], Sample { time: 0.0, a: 160, b: 0 });
         assert_eq!((history.len(), history[1].time, history[2000].time), (2001, 0.1, 200.0));
     }
@@ -156,7 +149,7 @@ mod tests {
         let explosion = reaction(&[PROTEIN_A], &[PROTEIN_A, PROTEIN_A], 1.0);
         let model = Model::new(&[explosion], &[1, 0]).unwrap();
         let switch = Switch { model, ..Switch::new(10).unwrap() };
-        for error in [switch.life(3).err(), switch.history(3).err()] {
+        for error in [switch.life(3).err(), switch.history(3, &[DURATION]).err()] {
             assert_eq!(error.unwrap().to_string(), "cell 3 ran away: TooManyMolecules(0)");
         }
     }
