@@ -28,9 +28,6 @@ pub proof fn twins_agree_until_the_first_dose(first: Trajectory, steps: Int) {
     if first.after(steps - 1) is some(from) {
       // The twin's next event is due by the dose's time, so it's this history's next step too.
       history_follows_the_table(first.without_doses(), steps)
-      prove first.without_doses().after(steps) is some(twin)
-        and twin.last_step_instant().time <= first.doses[0].time
-      prove from.next_dose() is none
       later_doses_change_no_event(from, no_cutoffs)
     }
   }
